@@ -1,0 +1,50 @@
+// The receiver's log, which has a line for each piece that arrived:
+//
+//     2027-01-07T09:00:04.250Z gcc-13.tar.xz 9f3c2a 17/240
+import time
+
+// A piece's number, or how many pieces an edition has. Pieces are numbered from 1.
+pub type Piece = Int where it >= 1
+
+// One version of one file. The total is part of its identity, so that a line with a wrong total
+// can't make the real edition look complete.
+pub data Edition { file: Text, tag: Text, total: Piece }
+
+pub data Arrival { time: Moment, edition: Edition, piece: Piece } where piece <= edition.total
+
+pub table Damage | message: Str {
+  not_text       | "it isn't printable UTF-8"
+  wrong_fields   | "expected TIME FILE EDITION PIECE/TOTAL"
+  bad_time       | "the time isn't in RFC 3339 form"
+  bad_piece      | "expected PIECE/TOTAL, with a piece from 1 to the total"
+}
+
+// Returns none for a blank line or a comment.
+//
+// A name can't hold a space, so a torn line that runs into the next one has too many fields, and
+// isn't taken for a piece of some oddly named file.
+pub fn parse(line: [u8]) -> Arrival? {
+  text = line.trim().utf8() else fail Damage.not_text
+  if text.is_empty() or text.starts_with("#") { return none }
+
+  [stamp, file, tag, numbers] = text.words().list() else fail Damage.wrong_fields
+  if not is_printable(file) or not is_printable(tag) { fail Damage.not_text }
+  moment = time.parse(stamp) else fail Damage.bad_time
+
+  (piece_digits, some(total_digits)) = numbers.cut('/') else fail Damage.bad_piece
+  piece = parse_piece(piece_digits) else fail Damage.bad_piece
+  total = parse_piece(total_digits) else fail Damage.bad_piece
+  if piece > total { fail Damage.bad_piece }
+
+  Arrival { time: moment, edition: Edition { file, tag, total }, piece }
+}
+
+fn parse_piece(digits: Str) -> Piece? { Piece.of(try digits.parse_digits(10)) }
+
+fn is_printable(word: Str) -> Bool {
+  for char in word.chars {
+    if char.is_unsafe_to_print() { return false }
+  }
+
+  true
+}
