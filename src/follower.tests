@@ -1,0 +1,66 @@
+import system { FakeDisk }
+
+with Fs, Disk, FileInfo, FileControl = FakeDisk.new()
+
+fn append(path: Path, text: Str) { io.open_to_write(path).add(text) }
+
+// Reads to the end of the log, and returns the new lines with their numbers.
+fn new_lines(edit follower: Follower) -> List<Text> {
+  var lines = List<Text>()
+  while follower.read_chunk("log", (number, line) => lines.push("{number} {line.utf8_lossy()}")) {}
+  lines
+}
+
+fn follower_after(text: Str) -> Follower {
+  var follower = Follower.new()
+  append("log", text)
+  _ = new_lines(edit follower)
+  follower
+}
+
+test "each line is passed on once, when it's whole" {
+  var follower = Follower.new()
+  append("log", "a\r\nb\n17/24")
+  expect new_lines(edit follower) == ["1 a", "2 b"]
+  expect new_lines(edit follower) == []
+  append("log", "0\n")
+  expect new_lines(edit follower) == ["3 17/240"]
+}
+
+test "a log of many chunks loses no line" {
+  var follower = Follower.new()
+  append("log", List.filled_by(9000, i => "line {i}\n").join(""))
+  expect new_lines(edit follower) == List.filled_by(9000, i => "{i + 1} line {i}")
+}
+
+test "a log that doesn't exist yet is read once it does" {
+  var follower = Follower.new()
+  expect new_lines(edit follower) fails io.Error { reason: :missing, .. }
+  append("log", "a\n")
+  expect new_lines(edit follower) == ["1 a"]
+}
+
+test "a folder isn't a log" {
+  var follower = Follower.new()
+  io.make_folders("log")
+  expect new_lines(edit follower) fails io.Error { reason: :not_file, .. }
+}
+
+test "a rotated log is read to its end, and then the new one from its start" {
+  var follower = follower_after("a\n")
+  io.rename("log", "log.1")
+  expect new_lines(edit follower) == []
+  append("log", "")
+  expect new_lines(edit follower) == []
+  append("log.1", "b\ntorn")
+  append("log", "c\n")
+  expect new_lines(edit follower) == ["2 b", "1 c"]
+}
+
+test "a log that was emptied is read from its start, however far it has grown since" {
+  var follower = follower_after("first\ntorn")
+  line = each("b", "123456789", "longer than the old log")
+  io.open_to_write("log").resize(0)
+  append("log", "{line}\n")
+  expect new_lines(edit follower) == ["1 {line}"]
+}
