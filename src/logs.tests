@@ -15,3 +15,8 @@ pub fn watch_of(pieces: [Str]) -> Watch {
 pub fn hear(edit watch: Watch, time: Duration, piece: Str) {
   watch.record(arrival.parse("{start + time} {piece}") else panic("a test's line is blank"))
 }
+
+// Returns the text of a log that has one of these pieces each second, from `first_second` on.
+pub fn log_of(pieces: [Str], first_second: Int = 0) -> Text {
+  List.filled_by(pieces.size, i => "{start + 1s * (first_second + i)} {pieces[i]}\n").join("")
+}

@@ -1,6 +1,6 @@
-// onewaywatch
+// onewaywatch LOG
 //
-// Shows a screen on the terminal until the user quits.
+// Shows what has arrived over a one-way link, until the operator quits.
 import cli
 import io
 import screen_io { ScreenIo }
@@ -9,17 +9,21 @@ import extra/term_ui as ui
 import ./app { App }
 import ./view
 
-// Counts key presses.
-data Options is cli.Cli {}
+// Follows the log of a one-way link's receiver, and shows the holes in each file.
+data Options { log: cli.File }
+
+Options is cli.Cli { log as "LOG" }
 
 // How long the program has to finish after a signal such as SIGTERM.
 const time_to_stop = 5s
 
 // Takes over the terminal, runs the view until it ends, and then puts the terminal back.
-fn run_on_screen(edit app: App) -> ui.Ending {
+fn run_on_screen(edit state: App) -> ui.Ending {
+  var cursor = view.Cursor {}
   (ending, received) = terminal.full_screen(time_to_stop, screen => with ScreenIo = screen.io() {
-    ui.run(edit app, (edit draft, edit provider) => with ui.View = edit provider {
-      view.show(edit draft)
+    // The state is too large to copy for each event, and the log can always rebuild it.
+    ui.run_without_undo((edit provider) => with ui.View = edit provider {
+      view.show(edit state, edit cursor)
     })
   })
 
@@ -29,13 +33,13 @@ fn run_on_screen(edit app: App) -> ui.Ending {
 }
 
 fn main() -> u8 {
-  _ = cli.read<Options>("onewaywatch") catch e { return cli.report(e) }
-  var app = App.new()
-  ending = run_on_screen(edit app) catch e {
+  options = cli.read<Options>("onewaywatch") catch e { return cli.report(e) }
+  var state = App.new(options.log.path())
+  state.poll()
+  ending = run_on_screen(edit state) catch e {
     return io.report(1, "onewaywatch: can't use the terminal: {e}")
   }
 
-  // Save the user's work however it ended, but act on what they chose only after a quit.
   match ending {
     :quit => 0
     :interrupted => 130  // as a shell reports Ctrl-C
