@@ -2,6 +2,7 @@
 import io
 import ./arrival { Damage }
 import ./follower { Follower }
+import ./request
 import ./watch { Watch }
 
 // A long log is read a few chunks at a time, so that keys are answered meanwhile.
@@ -12,15 +13,23 @@ pub type Reading = behind | up_to_date | stuck(io.Error)
 // The lines that were skipped, and what was wrong with the last of them.
 pub data Skipped { count: Size, line_number: Size, damage: Damage }
 
+pub table Refusal | message: Str {
+  log_is_unread   | "the log hasn't been read to its end"
+  is_the_log      | "the request would overwrite the log"
+}
+
 pub type App {
   pub readonly log: Path,
+  pub readonly request_file: Path,
   pub readonly watch: Watch,
   pub readonly reading: Reading = :behind,
   pub readonly skipped: Skipped? = none,
   follower: Follower,
 }
 
-pub fn App.new(log: Path) -> App { App { log, watch: Watch.new(), follower: Follower.new() } }
+pub fn App.new(log: Path, request_file: Path) -> App {
+  App { log, request_file, watch: Watch.new(), follower: Follower.new() }
+}
 
 // Takes in some of what has been added to the log.
 pub fn App.poll(edit self) {
@@ -47,4 +56,16 @@ fn record_line(edit watch: Watch, edit skipped: Skipped?, line_number: Size, lin
   }
 
   if parsed is some(piece) { watch.record(piece) }
+}
+
+// Saves the resend request over any earlier one, and returns its summary.
+pub fn App.save_request(edit self, now: Moment) -> Text {
+  // A request that was made from part of the log could ask for pieces that have arrived.
+  @poll()
+  if @reading is not :up_to_date { fail Refusal.log_is_unread }
+  if io.is_same_file(@log, @request_file) { fail Refusal.is_the_log }
+
+  items = request.items(@watch)
+  io.save(@request_file, request.text(items, now))
+  request.summary(items)
 }

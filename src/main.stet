@@ -1,4 +1,4 @@
-// onewaywatch LOG
+// onewaywatch LOG [--request FILE]
 //
 // Shows what has arrived over a one-way link, until the operator quits.
 import cli
@@ -10,7 +10,10 @@ import ./app { App }
 import ./view
 
 // Follows the log of a one-way link's receiver, and shows the holes in each file.
-data Options { log: cli.File }
+data Options {
+  log: cli.File,
+  request: cli.File?,  // where to save the resend request (default: resend-request.txt)
+}
 
 Options is cli.Cli { log as "LOG" }
 
@@ -23,7 +26,7 @@ fn run_on_screen(edit state: App) -> ui.Ending {
   (ending, received) = terminal.full_screen(time_to_stop, screen => with ScreenIo = screen.io() {
     // The state is too large to copy for each event, and the log can always rebuild it.
     ui.run_without_undo((edit provider) => with ui.View = edit provider {
-      view.show(edit state, edit cursor)
+      view.show(edit state, edit cursor, Clock.now())
     })
   })
 
@@ -34,7 +37,8 @@ fn run_on_screen(edit state: App) -> ui.Ending {
 
 fn main() -> u8 {
   options = cli.read<Options>("onewaywatch") catch e { return cli.report(e) }
-  var state = App.new(options.log.path())
+  request_file: Path = options.request?.path() else "resend-request.txt"
+  var state = App.new(options.log.path(), request_file)
   state.poll()
   ending = run_on_screen(edit state) catch e {
     return io.report(1, "onewaywatch: can't use the terminal: {e}")

@@ -38,3 +38,23 @@ test "it says so if there's no terminal" {
   Terminal.attached = false
   expect main() == 1 and Log.lines.any(line => line.contains("can't use the terminal"))
 }
+
+test "the request is saved in resend-request.txt, or where --request says" {
+  run_as_written()
+  (arguments, saved) = each((List<Text>(), "resend-request.txt"), (["--request", "usb"], "usb"))
+  Env.arguments.append(arguments)
+  io.save("receiver.log", log_of(["gcc.tar v1 1/3"]))
+  Stdin.after(1s, "sq")
+  expect main() == 0 and Fs.files[saved].contains("\ngcc.tar v1 2-3/3\n")
+}
+
+test "the request never overwrites the log" {
+  run_as_written()
+  Env.arguments.append(["--request", "./receiver.log"])
+  log = log_of(["gcc.tar v1 1/3"])
+  io.save("receiver.log", log)
+  Stdin.after(1s, "s")
+  Stdin.after(2s, "q")
+  expect main() == 0 and io.read_text("receiver.log") == log
+  expect Stdout.out.contains("overwrite the log")
+}

@@ -1,7 +1,8 @@
 // What the screen shows, and what each key does.
+import io
 import extra/term_ui as ui
 import extra/tui { Style }
-import ./app { App }
+import ./app { App, Refusal }
 import ./arrival { Edition }
 import ./watch { Transfer }
 
@@ -10,9 +11,11 @@ const poll_interval = 200ms
 const good = Style { color: :green }
 const warning = Style { color: :yellow }
 const muted = Style { dim: true }
+const bad = Style { color: :red, bold: true }
 
-// Where the operator is looking. `file` is a position in the list of editions.
-pub data Cursor { file: Size = 0 }
+// What the screen remembers. `file` is a position in the list of editions, and `notice` says how
+// the last save went.
+pub data Cursor { file: Size = 0, notice: tui.Run? = none }
 
 table Column | title: Str | width: ui.Length | align: ui.Align {
   file       | "File"     | :fill            | :left
@@ -22,14 +25,31 @@ table Column | title: Str | width: ui.Length | align: ui.Align {
 }
 
 // This runs again after every key or timer, so the state changes only inside handlers.
-pub fn show(edit state: App, edit cursor: Cursor) {
+pub fn show(edit state: App, edit cursor: Cursor, now: Moment) {
   if ui.every("poll", if state.reading is :behind { 1ms } else { poll_interval }) { state.poll() }
 
   header(state)
   file_list(state, edit cursor)
   log_troubles(state)
+  if cursor.notice is some(notice) { ui.text(notice.text, style: notice.style) }
+
+  if ui.is_pressed(:char('s'), help: "save request") { cursor.notice = save(edit state, now) }
+  if cursor.notice is not none and ui.is_pressed(:escape, help: "dismiss") { cursor.notice = none }
   if ui.is_pressed(:char('q'), help: "quit") { ui.quit() }
   ui.key_help()
+}
+
+fn save(edit state: App, now: Moment) -> tui.Run {
+  summary = state.save_request(now) catch e {
+    reason: Text = match e {
+      Refusal(refusal) => refusal.message
+      io.Error(failure) => failure.unquoted()
+    }
+
+    return tui.Run { text: "Not saved: {reason}", style: bad }
+  }
+
+  tui.Run { text: "Saved a request for {summary} in {state.request_file.display()}", style: good }
 }
 
 fn header(state: App) {

@@ -1,15 +1,15 @@
 // A Session runs the view with no terminal.
 import io
 import system { FakeDisk }
-import ./logs { log_of }
+import ./logs { log_of, start }
 
 with Fs, Disk, FileInfo, FileControl = FakeDisk.new()
 
 // The program as the operator meets it.
-type Desk { state: App, cursor: Cursor = Cursor {}, session: ui.Session }
+type Desk { state: App, cursor: Cursor = Cursor {}, session: ui.Session, now: Moment = start }
 
 fn Desk.new(size: (Int, Int) = (80, 24)) -> Desk {
-  var desk = Desk { state: App.new("log"), session: ui.Session.new(size) }
+  var desk = Desk { state: App.new("log", "request"), session: ui.Session.new(size) }
   desk.state.poll()
   _ = desk.screen()
   desk
@@ -17,7 +17,7 @@ fn Desk.new(size: (Int, Int) = (80, 24)) -> Desk {
 
 fn Desk.frame(edit self) -> tui.Frame {
   @session.render((edit provider) => with ui.View = edit provider {
-    show(edit @state, edit @cursor)
+    show(edit @state, edit @cursor, @now)
   })
 }
 
@@ -26,7 +26,15 @@ fn Desk.screen(edit self) -> Text {
   @frame().text().lines().map(line => line.words().list().join(" ")).join("\n")
 }
 
-fn Desk.wait(edit self, time: Duration) { @session.advance(time) }
+fn Desk.wait(edit self, time: Duration) {
+  @session.advance(time)
+  @now += time
+}
+
+fn Desk.press(edit self, keys: Str) -> Text {
+  @session.send_keys(keys)
+  @screen()
+}
 
 fn append(text: Str) { io.open_to_write("log").add(text) }
 
@@ -58,4 +66,38 @@ test "damaged lines are reported, and aren't pieces" {
   var desk = Desk.new()
   expect desk.screen().contains("Skipped 2 lines. Line 3: expected PIECE/TOTAL")
   expect desk.screen().contains("a v1 1/2")
+}
+
+test "s saves a request that takes in the log's very last line" {
+  append(log_of(["a v1 1/5"]))
+  var desk = Desk.new()
+  append(log_of(["a v1 4/5"], 1))
+  expect desk.press("s").contains("Saved a request for 3 pieces of 1 file in request")
+  expect io.read_text("request").contains("\na v1 2-3,5/5\n")
+  expect not desk.press("\x1b").contains("Saved")
+}
+
+test "a save that fails says so, and keeps the earlier request" {
+  append(log_of(["a v1 1/5"]))
+  io.save("request", "earlier")
+  var desk = Desk.new()
+  Fs.free_bytes = 0
+  expect desk.press("s").contains("Not saved: request: ")
+  expect io.read_text("request") == "earlier"
+}
+
+test "no request is saved from a log that can't be read" {
+  var desk = Desk.new()
+  expect desk.press("s").contains("Not saved: the log hasn't been read to its end")
+  expect not io.exists("request")
+}
+
+test "no request is saved from the first part of a long log" {
+  append("#{"-".repeat(999)}\n".repeat(9000) + log_of(["a v1 1/2"]))
+  var desk = Desk.new()
+  expect desk.press("s").contains("Not saved: the log hasn't been read to its end")
+  expect desk.screen().contains("Reading the log") and not io.exists("request")
+
+  desk.wait(1ms)
+  expect desk.press("s").contains("Saved a request for 1 piece of 1 file")
 }

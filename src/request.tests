@@ -1,0 +1,56 @@
+import ./logs { start, watch_of }
+
+fn request_after(pieces: [Str]) -> Text { text(items(watch_of(pieces)), start) }
+
+test "the request has a line of ranges for each unfinished edition" {
+  expect request_after(["a v1 2/9", "b v1 1/1", "a v1 8/9", "a v2 1/2", "a v1 8/9"]) == """
+    # resend request, 2027-01-07T09:00:00.000Z
+    a v1 1,3-7,9/9
+    a v2 2/2
+    # end, 8 pieces of 2 files
+
+    """
+}
+
+test "with nothing missing, it asks for nothing" {
+  expect request_after(["a v1 1/1"]).lines()[1..] == ["# end, 0 pieces of 0 files"]
+}
+
+test "the largest totals add up" {
+  most = Int.max_value()
+  expect summary(items(watch_of(["a v1 1/{most}", "b v1 1/{most}"])))
+    == "18446744073709551612 pieces of 2 files"
+}
+
+// Reads a request as the sender would, and returns each piece that it would send.
+fn pieces_asked(request: Str) -> List<Text> {
+  var asked = List<Text>()
+  for line in request.lines().filter(line => not line.starts_with("#")) {
+    [file, tag, numbers] = line.words().list() else panic("expected three fields")
+    (ranges, some(total)) = numbers.cut('/') else panic("expected a total")
+    for range in ranges.split(',') {
+      ends = range.split('-').map(end => end.to_int() else panic("expected a number"))
+      for piece in ends[0]..=ends[ends.size - 1] { asked.push("{file} {tag} {piece}/{total}") }
+    }
+  }
+
+  asked
+}
+
+type Name = a | b
+type SmallPiece = Int where 1 <= it <= 6
+
+test "the text asks once for each piece that the log lacks" (
+  heard: List<(Name, Name, SmallPiece)>,
+) {
+  log = heard.map(((file, tag, piece)) => "{file} {tag} {piece}/6")
+  var lacking = Set<Text>()
+  for (file, tag, _) in heard {
+    for piece in 1..=6 {
+      line = "{file} {tag} {piece}/6"
+      if not log.has(line) { lacking.add(line) }
+    }
+  }
+
+  expect pieces_asked(request_after(log.map(line => line[..]))) == lacking.keys()
+}
