@@ -1,0 +1,125 @@
+// Learns when one edition goes by. The sender makes a *pass* through its pieces in ascending order,
+// at some *pace*, and comes back to them after a *lap*.
+import ./arrival { Piece }
+
+// Lines this close together may be out of order, or be a copy of one piece that came twice.
+const jitter = 1s
+
+// Laps are timed at one piece in each of this many stretches of the edition, to bound the memory.
+const stretches = 1024
+
+pub type Lap = Duration where it > 0s
+
+// `turn` counts the arrivals of every edition.
+pub data Sighting { piece: Piece, time: Moment, turn: Size }
+
+// The sender moved on by `pieces` in `time`.
+pub data Pace { pieces: Piece, time: Duration } where time >= 0s
+
+// Returns none if that's too long to express.
+pub fn Pace.time_for(self, pieces: Piece) -> Duration? {
+  Duration.checked_from_micros(try @time.micros().mul_div(pieces, @pieces, :floor))
+}
+
+// A lap is the time between two sightings of one piece. Many such gaps span several laps, because
+// the piece was lost in between, and a Stopwatch leaves those out.
+type Stopwatch {
+  lap: Lap? = none,
+  // The latest sighting of the piece that's timed in each stretch.
+  marks: Map<Int, Sighting> = Map(),
+  // A gap that began before this isn't believed.
+  trusted_from: Moment,
+  is_in_doubt: Bool = false,
+}
+
+fn Stopwatch.measure(edit self, from: Moment, to: Moment) {
+  // This gap has the last believed one inside it, so it's at least two laps.
+  if from < @trusted_from { return }
+  gap = Lap.of(to - from) else return
+
+  // After an outage every gap is too long. So a much longer lap has to happen twice in a row.
+  if @lap is some(lap) and gap > lap + lap / 2 and not @is_in_doubt {
+    (@trusted_from, @is_in_doubt) = (to, true)
+  } else {
+    (@lap, @trusted_from, @is_in_doubt) = (gap, from, false)
+  }
+}
+
+pub type Rhythm {
+  total: Piece,
+  // The ends of what has been heard of the current pass.
+  earliest: Sighting,
+  pub readonly latest: Sighting,
+  // The last arrival, even if it was left out of the pass.
+  pub readonly previous: Sighting,
+  earlier_pace: Pace? = none,
+  stopwatch: Stopwatch,
+}
+
+pub fn Rhythm.new(total: Piece, first: Sighting) -> Rhythm {
+  claim result.lap() is none
+
+  stopwatch = Stopwatch {
+    marks: Map.of_pairs([(stretch_of(first.piece, total), first)]),
+    trusted_from: first.time,
+  }
+
+  Rhythm { total, earliest: first, latest: first, previous: first, stopwatch }
+}
+
+fn stretch_of(piece: Piece, total: Piece) -> Int { (piece - 1) / total.ceil_div(stretches) }
+
+pub fn Rhythm.lap(self) -> Lap? { @stopwatch.lap }
+
+// The current pass sets the pace once it has covered half as many pieces as the earlier one did.
+pub fn Rhythm.pace(self) -> Pace? {
+  pieces = Piece.of(@latest.piece - @earliest.piece) else return @earlier_pace
+  if @earlier_pace is some(earlier) and pieces < earlier.pieces / 2 { return earlier }
+  Pace { pieces, time: @latest.time - @earliest.time }
+}
+
+// `is_repeat` says whether this piece had arrived before.
+pub fn Rhythm.hear(edit self, seen: Sighting, is_repeat: Bool) {
+  claim if not is_repeat { @lap() == (old self).lap() }
+
+  // Some senders say each piece twice.
+  is_echo = seen.piece == @previous.piece and seen.turn == @previous.turn + 1
+  @previous = seen
+
+  if seen.time < @latest.time - jitter { return @restart_clock(seen) }
+  if is_echo or @is_straggler(seen) { return }
+
+  if not @continues_pass(seen) { (@earlier_pace, @earliest) = (@pace(), seen) }
+  @latest = seen
+
+  stretch = stretch_of(seen.piece, @total)
+  earlier = @stopwatch.marks.get(stretch) else seen
+  if earlier.piece != seen.piece { return }
+
+  // A lone piece may be a heartbeat, which is sent far more often than the loop goes round.
+  if is_repeat and @pace() is not none { @stopwatch.measure(earlier.time, seen.time) }
+  @stopwatch.marks[stretch] = seen
+}
+
+// The log's clock has gone back, so no earlier time can be compared with a later one.
+fn Rhythm.restart_clock(edit self, seen: Sighting) {
+  (@earliest, @latest) = (seen, seen)
+  @stopwatch = Stopwatch { lap: @stopwatch.lap, trusted_from: seen.time }
+}
+
+// Whether this is a late piece or a copy, since the sender can't have come round to it so soon.
+fn Rhythm.is_straggler(self, seen: Sighting) -> Bool {
+  elapsed = seen.time - @latest.time
+  if seen.piece > @latest.piece { return elapsed < 0s }
+  if elapsed <= jitter { return true }
+
+  // The margin is wide because the pace may be a poor guess.
+  pace = @pace() else return false
+  way_round = pace.time_for(@total - (@latest.piece - seen.piece)) else return false
+  elapsed < way_round / 4
+}
+
+fn Rhythm.continues_pass(self, seen: Sighting) -> Bool {
+  is_a_lap_later = @lap() is some(lap) and seen.time - @latest.time >= lap
+  seen.piece > @latest.piece and not is_a_lap_later
+}

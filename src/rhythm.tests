@@ -1,0 +1,105 @@
+import ./logs { start }
+
+// An edition of 10 pieces, which go by 2 s apart.
+type Listener { rhythm: Rhythm? = none, arrived: Set<Int> = Set(), turns: Size = 0 }
+
+fn Listener.hear(edit self, time: Duration, piece: Piece) {
+  @turns += 1
+  seen = Sighting { piece, time: start + time, turn: @turns }
+  is_repeat = not @arrived.add(piece)
+  if edit @rhythm is some(rhythm) {
+    rhythm.hear(seen, is_repeat)
+  } else {
+    @rhythm = Rhythm.new(10, seen)
+  }
+}
+
+// Hears these pieces of a pass that begins at `time`, and returns the lap that's then believed.
+fn Listener.pass(edit self, time: Duration, pieces: [Piece] = all) -> ignorable Duration? {
+  for piece in pieces { @hear(time + 2s * (piece - 1), piece) }
+  @rhythm?.lap()
+}
+
+fn Listener.time_per_piece(self) -> Duration? { (try @rhythm?.pace()).time_for(1) }
+
+const all: [Piece] = [1, 2, 3, 4, 5, 6, 7, 8, 9, 10]
+
+test "the first pass gives the pace, and the first repeat gives the lap" {
+  var listener = Listener {}
+  expect listener.pass(0s, [2, 3, 7]) is none and listener.time_per_piece() == 2s
+  expect listener.pass(60s, [1]) is none
+  expect listener.pass(60s, [2]) == 60s
+}
+
+test "a piece that was lost for a lap doesn't double the lap" {
+  var listener = Listener {}
+  listener.pass(0s)
+  listener.pass(60s, [3, 4, 8])
+  for piece in all { expect listener.pass(120s, [piece]) == 60s }
+}
+
+test "an outage changes neither the lap nor the pace" {
+  var listener = Listener {}
+  listener.pass(0s)
+  listener.pass(60s, [1, 2, 3])
+  resumed = 60s * each(2, 3, 500)
+  expect listener.pass(resumed, [5, 6, 7, 8, 9, 10]) == 60s and listener.time_per_piece() == 2s
+  for piece in all { expect listener.pass(resumed + 60s, [piece]) == 60s }
+}
+
+test "a shorter or slightly longer lap is learned at once" {
+  var listener = Listener {}
+  listener.pass(0s)
+  listener.pass(60s)
+  lap = each(25s, 80s)
+  expect listener.pass(60s + lap, [1]) == lap
+}
+
+test "a much longer lap is learned when it has happened twice" {
+  var listener = Listener {}
+  listener.pass(0s)
+  listener.pass(60s)
+  expect listener.pass(180s) == 60s
+  expect listener.pass(300s, [1]) == 120s
+}
+
+test "a sender that says each piece twice isn't going round" {
+  var listener = Listener {}
+  delay = each(0s, 10ms, 1500ms)
+  for piece in all {
+    listener.pass(0s, [piece])
+    expect listener.pass(delay, [piece]) is none
+  }
+
+  expect listener.pass(60s, [2]) == 60s and listener.time_per_piece() == 2s
+}
+
+test "a piece that comes late doesn't begin a pass" {
+  var listener = Listener {}
+  listener.pass(0s, [1, 2, 4, 5])
+  listener.hear(10s, each(3, 4))
+  expect listener.rhythm?.latest.piece == 5 and listener.rhythm?.lap() is none
+}
+
+test "one line with a wild time, or a clock that's put back, doesn't spoil the lap" {
+  var listener = Listener {}
+  listener.pass(0s)
+  listener.pass(60s, [1, 2, 3])
+  listener.hear(each(-9000h, 9000h), each(2, 4))
+  shift = each(0s, -1h)
+  expect listener.pass(60s + shift, [5, 6, 7, 8, 9, 10]) == 60s
+  for lap in 2..5 { expect listener.pass(60s * lap + shift) == 60s }
+  expect listener.time_per_piece() == 2s
+}
+
+test "a long edition is timed in little memory" {
+  var rhythm = Rhythm.new(5000, Sighting { piece: 1, time: start, turn: 0 })
+  for slot in 1..5010 {
+    rhythm.hear(
+      Sighting { piece: slot % 5000 + 1, time: start + 1s * slot, turn: slot },
+      slot >= 5000,
+    )
+  }
+
+  expect rhythm.lap() == 5000s and rhythm.stopwatch.marks.size <= 1024
+}
