@@ -90,6 +90,12 @@ pub fn Holes.first_from(self, piece: Int) -> Hole? {
   Hole { first: run.value, last: run.key }
 }
 
+pub fn Holes.last_missing_up_to(self, piece: Int) -> Piece? {
+  if @first_from(piece) is some(hole) and hole.first <= piece { return piece }
+  var earlier = @runs.iter().less_than(piece).descending()
+  (try earlier.next()).key
+}
+
 pub fn Holes.list(self) -> List<Hole> {
   claim every piece: Int {
     @lacks(piece) == any hole in result { hole.first <= piece <= hole.last }
