@@ -1,12 +1,24 @@
 // All that the log has told us, edition by edition.
 import ./arrival { Arrival, Edition }
 import ./holes { Holes }
+import ./rhythm { Rhythm, Sighting }
 
 // `repeats` counts the arrivals of pieces that were already here.
-pub type Transfer { pub readonly holes: Holes, pub readonly repeats: Size = 0 }
+pub type Transfer {
+  pub readonly holes: Holes,
+  pub readonly rhythm: Rhythm,
+  pub readonly repeats: Size = 0,
+}
+  claim if @rhythm.lap() is not none { @repeats > 0 }
 
-// The editions are in the order that they were first heard.
-pub type Watch { pub readonly transfers: Map<Edition, Transfer> }
+pub type Watch {
+  // In the order that they were first heard.
+  pub readonly transfers: Map<Edition, Transfer>,
+  // How many pieces have arrived, counting repeats.
+  turns: Size = 0,
+  // For each file, the turn at which its newest edition was first heard.
+  debuts: Map<Text, Size> = Map(),
+}
   claim every edition, transfer in @transfers { transfer.holes.total == edition.total }
 
 pub spec fn Watch.has_piece(self, edition: Edition, piece: Int) -> Bool {
@@ -18,6 +30,10 @@ pub spec fn Watch.has_piece(self, edition: Edition, piece: Int) -> Bool {
 // How many pieces the screen counts for an edition.
 pub spec fn Watch.progress(self, edition: Edition) -> Int {
   if @transfers.get(edition) is some(transfer) { edition.total - transfer.holes.missing } else { 0 }
+}
+
+pub spec fn Watch.has_seen_repeat(self) -> Bool {
+  any _, transfer in @transfers { transfer.repeats > 0 }
 }
 
 pub fn Watch.new() -> Watch {
@@ -43,11 +59,25 @@ pub fn Watch.record(edit self, arrival: Arrival) {
       == (old self).progress(edition) + if is_new and edition == arrival.edition { 1 } else { 0 }
   }
 
-  edit transfer = @transfers.get_or_insert_by(arrival.edition, () => {
-    Transfer { holes: Holes.new(arrival.edition.total) }
-  })
+  claim @has_seen_repeat() == ((old self).has_seen_repeat() or not is_new)
 
-  if not transfer.holes.fill(arrival.piece) { transfer.repeats += 1 }
+  @turns += 1
+  seen = Sighting { piece: arrival.piece, time: arrival.time, turn: @turns }
+  if edit @transfers.get(arrival.edition) is some(transfer) {
+    is_repeat = not transfer.holes.fill(arrival.piece)
+    if is_repeat { transfer.repeats += 1 }
+    transfer.rhythm.hear(seen, is_repeat)
+  } else {
+    var holes = Holes.new(arrival.edition.total)
+    _ = holes.fill(arrival.piece)
+    @transfers[arrival.edition] = Transfer { holes, rhythm: Rhythm.new(holes.total, seen) }
+    @debuts[arrival.edition.file] = @turns
+  }
+}
+
+// Whether a new edition of this file has appeared since this one was last heard.
+pub fn Watch.is_replaced(self, edition: Edition, rhythm: Rhythm) -> Bool {
+  @debuts.get(edition.file) is some(debut) and debut > rhythm.previous.turn
 }
 
 pub proof fn complete_means_every_piece(watch: Watch, edition: Edition) {

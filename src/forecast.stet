@@ -1,0 +1,96 @@
+// Puts the editions' rhythms together, to say when each will next go by.
+import ./arrival { Edition }
+import ./rhythm { Lap, Pace, Rhythm }
+import ./timetable { Timetable }
+import ./watch { Watch }
+
+// An edition that has been silent for this many laps has probably left the loop.
+const laps_to_wait = 3
+
+// How far the log's times may be ahead of this computer's clock.
+const max_clock_lead = 2s
+
+// Why there's no countdown.
+pub table Doubt | label: Str    | explanation: Str {
+  learning      | "learning"    | "No countdown until the loop has been seen to repeat."
+  replaced      | "replaced"    | "No countdown: a newer edition has appeared since this one was heard."
+  off_air       | "off air"     | "No countdown: this edition hasn't been heard for three laps."
+  future_dated  | "check clock" | "No countdown: the log's times are ahead of this computer's clock."
+}
+
+pub type Outlook = expected(Timetable) | unknown(Doubt)
+
+// `lap` and `pace` are the whole loop's. They stand in for those that an edition hasn't shown yet.
+pub type Forecast {
+  pub readonly watch: read Watch,
+  pub readonly now: Moment,
+  pub readonly lap: Lap? = none,
+  pace: Pace? = none,
+}
+  claim if @lap is not none { @watch.has_seen_repeat() }
+
+// The loop is timed by its largest live edition, which is the least likely to be lost whole, or to
+// be sent more than once in a lap.
+pub fn Forecast.new(watch: Watch, now: Moment) -> Forecast {
+  claim identical(result.watch, watch)
+
+  var forecast = Forecast { watch, now }, largest = 0
+  for edition, transfer in watch.transfers {
+    lap = transfer.rhythm.lap() else continue
+    if edition.total > largest and doubt_about(watch, edition, transfer.rhythm, lap, now) is none {
+      forecast = Forecast { watch, now, lap, pace: transfer.rhythm.pace() }
+      largest = edition.total
+    }
+  }
+
+  forecast
+}
+
+fn doubt_about(watch: Watch, edition: Edition, rhythm: Rhythm, lap: Lap?, now: Moment) -> Doubt? {
+  silence = now - rhythm.latest.time
+  if watch.is_replaced(edition, rhythm) { return :replaced }
+  if silence < -max_clock_lead { return :future_dated }
+  if lap is some(known) and silence > known * laps_to_wait { return :off_air }
+  none
+}
+
+// `index` is a position in the watch's transfers.
+pub fn Forecast.outlook(self, index: Size) -> Outlook {
+  claim if result is :expected(_) { @watch.has_seen_repeat() }
+
+  edition = @watch.transfers.key_at(index)
+  rhythm = @watch.transfers.value_at(index).rhythm
+  known_lap = shorter(rhythm.lap(), @lap)
+  if doubt_about(@watch, edition, rhythm, known_lap, @now) is some(doubt) { return :unknown(doubt) }
+
+  lap = known_lap else return :unknown(:learning)
+  pace = rhythm.pace() else @pace else return :unknown(:learning)
+  timetable = Timetable.of(edition.total, pace, lap, rhythm.latest, @now)
+  :expected(timetable else return :unknown(:learning))
+}
+
+// Losses can only make a lap look too long, so the shorter of two is the better guess.
+fn shorter(a: Lap?, b: Lap?) -> Lap? {
+  if a is some(first) and b is some(second) { min(first, second) } else { a else b }
+}
+
+// `wait` is the time until an edition's first piece, or none if it's being sent now.
+pub data Turn { index: Size, wait: Duration? }
+
+// Returns the editions that are in the loop, in the order that they'll next be sent.
+pub fn Forecast.order(self) -> List<Turn> {
+  claim if not result.is_empty() { @watch.has_seen_repeat() }
+
+  var turns = List<Turn>()
+  for index in 0..@watch.transfers.size {
+    if @outlook(index) is :expected(timetable) {
+      turns.push(Turn {
+        index,
+        wait: if timetable.is_on_air() { none } else { timetable.until_piece(1) },
+      })
+    }
+  }
+
+  turns.sort_by(turn => (turn.wait is not none, turn.wait else 0s))
+  turns
+}

@@ -1,0 +1,135 @@
+import random
+import ./logs { hear, start }
+
+// A sender that sends a piece each second, and the watch at the other end.
+type Link { watch: Watch = Watch.new(), time: Duration = 0s }
+
+// Sends one pass of an edition, such as "a v1".
+fn Link.send(edit self, edition: Str, total: Int, lost: [Int] = []) {
+  for piece in 1..=total {
+    @time += 1s
+    if not lost.has(piece) { hear(edit @watch, @time, "{edition} {piece}/{total}") }
+  }
+}
+
+// Says how long each edition will take to complete, or why that isn't known.
+fn Link.report(self) -> Text {
+  forecast = Forecast.new(@watch, start + @time)
+  var parts = List<Text>()
+  for index in 0..@watch.transfers.size {
+    parts.push(match forecast.outlook(index) {
+      :unknown(doubt) => doubt.name
+      :expected(timetable) => {
+        wait = timetable.until_complete(@watch.transfers.value_at(index).holes)
+        if wait is some(time) { "{time}" } else { "done" }
+      }
+    })
+  }
+
+  parts.join(" ")
+}
+
+// One lap of 30 s, which always loses the same two pieces.
+fn Link.lap(edit self) {
+  @send("a v1", 10)
+  @send("b v1", 15, [4])
+  @send("c v1", 5, [2])
+}
+
+fn link_after(laps: Int) -> Link {
+  var link = Link {}
+  for _ in 0..laps { link.lap() }
+  link
+}
+
+test "one file's repeat starts the countdown for them all" {
+  var link = link_after(1)
+  expect link.report() == "learning learning learning"
+  link.send("a v1", 10)
+  expect link.report() == "done 4s 17s"
+}
+
+test "the loop's order is learned" {
+  var link = link_after(1)
+  expect Forecast.new(link.watch, start + link.time).order() == []
+  link.send("a v1", 10)
+  expect Forecast.new(link.watch, start + link.time).order()
+    == [Turn { index: 0, wait: none }, Turn { index: 1, wait: 1s }, Turn { index: 2, wait: 16s }]
+}
+
+test "a new edition takes the old one's place, until the old one is heard again" {
+  var link = link_after(2)
+  link.send("a v1", 10)
+  link.send("b v2", 15, [9])
+  expect link.report() == "done replaced 2s 24s"
+  link.send("b v1", 15, [4])
+  expect not link.report().contains("replaced")
+}
+
+test "countdowns stop when the link has been silent for three laps, and resume with it" {
+  var link = link_after(2)
+  link.time += 60s
+  expect link.report() == "done 14s 27s"
+  link.time += 60s
+  expect link.report() == "off_air off_air off_air"
+  link.lap()
+  expect link.report() == "done 14s 27s"
+}
+
+test "a file that leaves the loop loses its countdown, and the others follow the shorter lap" {
+  var link = link_after(2)
+  for _ in 0..7 {
+    link.send("a v1", 10)
+    link.send("c v1", 5, [2])
+  }
+
+  expect link.report() == "done off_air 12s"
+}
+
+test "a small file that's sent twice in each lap doesn't shorten the others' lap" {
+  var link = Link {}
+  for _ in 0..3 {
+    link.send("index v1", 4, [2])
+    link.send("a v1", 10, [7])
+    link.send("index v1", 4, [2])
+    link.send("b v1", 10, [7])
+  }
+
+  expect link.report() == "2s 11s 25s"
+}
+
+test "a log that's dated in the future has no countdown" {
+  var link = link_after(2)
+  link.time -= 1h
+  expect link.report() == "future_dated future_dated future_dated"
+}
+
+type Total = Int where 10 <= it <= 40
+type Totals = List<Total> where 1 <= it.size <= 4
+
+test "on a steady link that loses a third, each file completes when it was said to" (
+  totals: Totals,
+  seed: u32,
+) {
+  var rng = random.new(seed), link = Link {}
+  for _ in 0..3 {
+    for file, total in totals {
+      // Pieces 5 and 6 always get through, or nothing could be promised, and piece 8 never does.
+      lost = List
+        .filled_by(total, i => i + 1)
+        .filter(piece => { piece == 8 or (piece is not (5 | 6) and rng.below(3) == 0) })
+      link.send("{file} v1", total, lost)
+    }
+  }
+
+  // If the link now turns perfect, each file completes at its last missing piece.
+  link.time += 1s
+  var waits = List<Text>(), first_piece_at = 0s
+  for file, total in totals {
+    holes = link.watch.transfers.value_at(file).holes.list()
+    waits.push("{first_piece_at + 1s * (holes[holes.size - 1].last - 1)}")
+    first_piece_at += 1s * total
+  }
+
+  expect link.report() == waits.join(" ")
+}
