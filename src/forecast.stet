@@ -26,6 +26,8 @@ pub type Forecast {
   pub readonly now: Moment,
   pub readonly lap: Lap? = none,
   pace: Pace? = none,
+  // The loop was known, but nothing at all has been heard for several laps.
+  pub readonly is_link_silent: Bool = false,
 }
   claim if @lap is not none { @watch.has_seen_repeat() }
 
@@ -34,13 +36,18 @@ pub type Forecast {
 pub fn Forecast.new(watch: Watch, now: Moment) -> Forecast {
   claim identical(result.watch, watch)
 
-  var forecast = Forecast { watch, now }, largest = 0
+  var forecast = Forecast { watch, now }, largest = 0, longest_lap = 0s
   for edition, transfer in watch.transfers {
     lap = transfer.rhythm.lap() else continue
+    longest_lap = max(longest_lap, lap)
     if edition.total > largest and doubt_about(watch, edition, transfer.rhythm, lap, now) is none {
       forecast = Forecast { watch, now, lap, pace: transfer.rhythm.pace() }
       largest = edition.total
     }
+  }
+
+  if longest_lap > 0s and watch.last_heard is some(time) {
+    forecast.is_link_silent = now - time > longest_lap * laps_to_wait
   }
 
   forecast
@@ -63,7 +70,7 @@ pub fn Forecast.outlook(self, index: Size) -> Outlook {
   known_lap = shorter(rhythm.lap(), @lap)
   if doubt_about(@watch, edition, rhythm, known_lap, @now) is some(doubt) { return :unknown(doubt) }
 
-  lap = known_lap else return :unknown(:learning)
+  lap = known_lap else return :unknown(if @is_link_silent { :off_air } else { :learning })
   pace = rhythm.pace() else @pace else return :unknown(:learning)
   timetable = Timetable.of(edition.total, pace, lap, rhythm.latest, @now)
   :expected(timetable else return :unknown(:learning))

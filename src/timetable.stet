@@ -48,7 +48,7 @@ pub fn Timetable.passed(self) -> Int {
   @total.mul_div(@phase.micros() + 1, @span.micros(), :ceiling) else never
 }
 
-pub fn Timetable.is_on_air(self) -> Bool { @phase < @span }
+pub fn Timetable.is_on_air(self) -> Bool { @phase + @lag < @span }
 
 // Returns 0s for a piece that's due.
 pub fn Timetable.until_piece(self, piece: Piece) -> Duration {

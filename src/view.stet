@@ -1,107 +1,156 @@
 // What the screen shows, and what each key does.
 import io
 import extra/term_ui as ui
-import extra/tui { Style }
+import extra/tui { Run, Style }
 import ./app { App, Refusal }
-import ./arrival { Edition }
-import ./watch { Transfer }
+import ./forecast { Forecast }
+import ./look
 
 const poll_interval = 200ms
 
-const good = Style { color: :green }
-const warning = Style { color: :yellow }
-const muted = Style { dim: true }
-const bad = Style { color: :red, bold: true }
+// More than fit on one line of a wide terminal.
+const turns_shown = 40
 
 // What the screen remembers. `file` is a position in the list of editions, and `notice` says how
 // the last save went.
-pub data Cursor { file: Size = 0, notice: tui.Run? = none }
+pub data Cursor { file: Size = 0, notice: Run? = none }
 
-table Column | title: Str | width: ui.Length | align: ui.Align {
-  file       | "File"     | :fill            | :left
-  edition    | "Edition"  | :at_most(12)     | :left
-  pieces     | "Pieces"   | :fit             | :right
-  complete   | "Complete" | :fixed(11)       | :right
+table Column | title: Str    | width: ui.Length | align: ui.Align {
+  file       | "File"        | :fill            | :left
+  edition    | "Edition"     | :at_most(12)     | :left
+  pieces     | "Pieces"      | :fit             | :right
+  next_hole  | "Next hole"   | :fit             | :right
+  complete   | "Complete in" | :fit             | :right
 }
 
 // This runs again after every key or timer, so the state changes only inside handlers.
 pub fn show(edit state: App, edit cursor: Cursor, now: Moment) {
   if ui.every("poll", if state.reading is :behind { 1ms } else { poll_interval }) { state.poll() }
-
-  header(state)
-  file_list(state, edit cursor)
-  log_troubles(state)
-  if cursor.notice is some(notice) { ui.text(notice.text, style: notice.style) }
-
   if ui.is_pressed(:char('s'), help: "save request") { cursor.notice = save(edit state, now) }
   if cursor.notice is not none and ui.is_pressed(:escape, help: "dismiss") { cursor.notice = none }
   if ui.is_pressed(:char('q'), help: "quit") { ui.quit() }
+
+  forecast = Forecast.new(state.watch, now)
+  header(forecast)
+  loop_order(forecast)
+  if state.watch.transfers.is_empty() {
+    ui.panel("Files", height: :fill, () => {
+      ui.text("No pieces yet in {state.log.display()}.", style: look.muted)
+    })
+  } else {
+    file_list(forecast, edit cursor)
+  }
+
+  log_troubles(state)
+  if cursor.notice is some(notice) { ui.text(notice.text, style: notice.style) }
   ui.key_help()
 }
 
-fn save(edit state: App, now: Moment) -> tui.Run {
+fn save(edit state: App, now: Moment) -> Run {
   summary = state.save_request(now) catch e {
     reason: Text = match e {
       Refusal(refusal) => refusal.message
       io.Error(failure) => failure.unquoted()
     }
 
-    return tui.Run { text: "Not saved: {reason}", style: bad }
+    return Run { text: "Not saved: {reason}", style: look.bad }
   }
 
-  tui.Run { text: "Saved a request for {summary} in {state.request_file.display()}", style: good }
+  Run { text: "Saved a request for {summary} in {state.request_file.display()}", style: look.good }
 }
 
-fn header(state: App) {
-  transfers = state.watch.transfers
+fn header(forecast: Forecast) {
+  transfers = forecast.watch.transfers
   complete = transfers.count((_, transfer) => transfer.holes.is_complete())
-  ui.row(gap: 2, () => {
-    ui.label("One Way Transfer Watch", style: Style { bold: true }, width: :fill)
+  ui.row(gap: 3, () => {
+    ui.label("One Way Transfer Watch", style: look.strong, width: :fill)
+    if forecast.watch.last_heard is some(time) and forecast.now - time >= 2s {
+      ui.label("last piece {look.clock(forecast.now - time)} ago", style: look.muted)
+    }
+
     ui.label("{complete} of {transfers.size} complete")
   })
 }
 
-fn file_list(state: App, edit cursor: Cursor) {
-  transfers = state.watch.transfers
-  ui.panel("Files", height: :fill, () => {
-    if transfers.is_empty() {
-      return ui.text("No pieces yet in {state.log.display()}.", style: muted)
+fn loop_order(forecast: Forecast) {
+  lap = forecast.lap else {
+    if forecast.is_link_silent {
+      return ui.label("Loop: the link is silent", style: look.warning)
     }
 
-    columns = Column.all.map(column => {
-      ui.TableColumn { title: column.title, width: column.width, align: column.align }
-    })
+    return ui.label("Loop: waiting for it to repeat", style: look.muted)
+  }
 
-    cursor.file = ui.table_list("files", columns, transfers.size, cursor.file, (row, column) => {
-      file_cell(transfers.key_at(row), transfers.value_at(row), Column.all[column])
+  var runs: List<Run> = [Run { text: "Loop of {look.clock((lap + 500ms).round_down(1s))}: " }]
+  for place, turn in forecast.order().first_items(turns_shown) {
+    file = forecast.watch.transfers.key_at(turn.index).file
+    if place > 0 { runs.push(Run { text: " → ", style: look.muted }) }
+    if turn.wait is some(wait) {
+      runs.push(Run { text: file })
+      runs.push(Run { text: " {look.countdown(wait)}", style: look.muted })
+    } else {
+      runs.push(Run { text: "{file} on air", style: look.live })
+    }
+  }
+
+  ui.styled_text(runs, wraps: false)
+}
+
+fn file_list(forecast: Forecast, edit cursor: Cursor) {
+  columns = Column.all.map(column => {
+    ui.TableColumn { title: column.title, width: column.width, align: column.align }
+  })
+
+  ui.panel("Files", height: :fill, () => {
+    count = forecast.watch.transfers.size
+    cursor.file = ui.table_list("files", columns, count, cursor.file, (row, column) => {
+      file_cell(forecast, row, Column.all[column])
     })
   })
 }
 
-fn file_cell(edition: Edition, transfer: Transfer, column: Column) {
-  holes = transfer.holes
+fn file_cell(forecast: Forecast, row: Size, column: Column) {
+  edition = forecast.watch.transfers.key_at(row)
+  holes = forecast.watch.transfers.value_at(row).holes
   (text, style) = match column {
-    :file => (edition.file, Style {})
-    :edition => (edition.tag, muted)
-    :pieces => ("{holes.total - holes.missing}/{holes.total}", Style {})
-    :complete => if holes.is_complete() { ("complete", good) } else { ("not yet", muted) }
+    :file => (edition.file, look.plain)
+    :edition => (edition.tag, look.muted)
+    :pieces => ("{holes.total - holes.missing}/{holes.total}", look.plain)
+    :next_hole => (next_hole_text(forecast, row), look.plain)
+    :complete => completion_text(forecast, row)
   }
 
   ui.label(text, style: style, align: column.align)
 }
 
+fn next_hole_text(forecast: Forecast, row: Size) -> Text {
+  :expected(timetable) = forecast.outlook(row) else return ""
+  hole = timetable.next_hole(forecast.watch.transfers.value_at(row).holes) else return ""
+  look.countdown(timetable.until_hole(hole))
+}
+
+fn completion_text(forecast: Forecast, row: Size) -> (Text, Style) {
+  holes = forecast.watch.transfers.value_at(row).holes
+  if holes.is_complete() { return ("✓ complete", look.good) }
+  match forecast.outlook(row) {
+    :unknown(doubt) => (doubt.label, if doubt is :learning { look.muted } else { look.warning })
+    :expected(timetable) => {
+      wait = timetable.until_complete(holes) else panic("an unfinished edition has a hole")
+      (look.countdown(wait), look.strong)
+    }
+  }
+}
+
 fn log_troubles(state: App) {
   match state.reading {
     :up_to_date => {}
-    :behind => ui.label("Reading the log…", style: muted)
-    :stuck(e) => ui.label("Waiting for the log: {e.unquoted()}", style: warning)
+    :behind => ui.label("Reading the log…", style: look.muted)
+    :stuck(e) => ui.label("Waiting for the log: {e.unquoted()}", style: look.warning)
   }
 
   if state.skipped is some(skipped) {
     lines = skipped.count.with_noun("line", "lines")
-    ui.label(
-      "Skipped {lines}. Line {skipped.line_number}: {skipped.damage.message}",
-      style: warning,
-    )
+    text = "Skipped {lines}. Line {skipped.line_number}: {skipped.damage.message}"
+    ui.label(text, style: look.warning)
   }
 }

@@ -101,3 +101,56 @@ test "no request is saved from the first part of a long log" {
   desk.wait(1ms)
   expect desk.press("s").contains("Saved a request for 1 piece of 1 file")
 }
+
+// Logs a piece each second, as the clock goes on. An empty one is lost.
+fn Desk.receive(edit self, pieces: [Str]) {
+  for piece in pieces {
+    @wait(1s)
+    if not piece.is_empty() { append("{@now} {piece}\n") }
+    _ = @screen()
+  }
+}
+
+const pass_of_a: [Str] = ["a v1 1/3", "a v1 2/3", "a v1 3/3"]
+const pass_of_b: [Str] = ["b v1 1/7", "", "", "b v1 4/7", "b v1 5/7", "", "b v1 7/7"]
+
+fn has_countdown(screen: Str) -> Bool { screen.contains("0:") or screen.contains("now") }
+
+// The loop takes 10 s, and its first repeat has just arrived.
+fn desk_after_repeat() -> Desk {
+  var desk = Desk.new()
+  desk.receive(pass_of_a + pass_of_b + pass_of_a[..1])
+  desk
+}
+
+test "no countdown appears before a repeat" {
+  var desk = Desk.new()
+  for piece in pass_of_a + pass_of_b {
+    desk.receive([piece])
+
+    // The first line has the time since the last piece.
+    expect not has_countdown(desk.screen().lines()[1..].join("\n"))
+  }
+
+  expect desk.screen().contains("Loop: waiting for it to repeat")
+  expect desk.screen().contains("learning")
+}
+
+test "after a repeat, it shows the loop's order and counts down" {
+  var desk = desk_after_repeat()
+  expect desk.screen().contains("Loop of 0:10: a on air → b 0:03\n")
+  expect desk.screen().contains("✓ complete")
+  expect desk.screen().contains(" 0:04 0:08")
+
+  desk.receive(pass_of_a[1..] + ["b v1 1/7", "b v1 2/7", "b v1 3/7"])
+  expect desk.screen().contains("Loop of 0:10: b on air → a 0:05\n")
+  expect desk.screen().contains(" 0:03 0:03")
+}
+
+test "a silent link is shown, and its countdowns stop" {
+  var desk = desk_after_repeat()
+  desk.wait(90s)
+  expect desk.screen().contains("last piece 1:30 ago")
+  expect desk.screen().contains("Loop: the link is silent") and desk.screen().contains("off air")
+  expect not has_countdown(desk.screen().lines()[1..].join("\n"))
+}

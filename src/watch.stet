@@ -14,6 +14,8 @@ pub type Transfer {
 pub type Watch {
   // In the order that they were first heard.
   pub readonly transfers: Map<Edition, Transfer>,
+  // The time on the log's last piece.
+  pub readonly last_heard: Moment? = none,
   // How many pieces have arrived, counting repeats.
   turns: Size = 0,
   // For each file, the turn at which its newest edition was first heard.
@@ -62,6 +64,7 @@ pub fn Watch.record(edit self, arrival: Arrival) {
   claim @has_seen_repeat() == ((old self).has_seen_repeat() or not is_new)
 
   @turns += 1
+  @last_heard = arrival.time
   seen = Sighting { piece: arrival.piece, time: arrival.time, turn: @turns }
   if edit @transfers.get(arrival.edition) is some(transfer) {
     is_repeat = not transfer.holes.fill(arrival.piece)
