@@ -96,6 +96,19 @@ pub fn Holes.last_missing_up_to(self, piece: Int) -> Piece? {
   (try earlier.next()).key
 }
 
+pub type Coverage = whole | partial | absent
+
+// Says how many of the pieces from `first` to `last` have arrived.
+pub fn Holes.coverage(self, first: Int, last: Int) -> Coverage {
+  require first <= last
+  claim (result is :whole) == every piece in first..=last { not @lacks(piece) }
+
+  hole = @first_from(first) else return :whole
+  if hole.first > last { return :whole }
+  prove @lacks(max(first, hole.first))
+  if hole.first <= first and last <= hole.last { :absent } else { :partial }
+}
+
 pub fn Holes.list(self) -> List<Hole> {
   claim every piece: Int {
     @lacks(piece) == any hole in result { hole.first <= piece <= hole.last }
