@@ -1,6 +1,6 @@
 // Draws an edition's holes. Each kind of cell has a glyph of its own, so the map doesn't need
 // color.
-import extra/tui { Frame, Run, Style }
+import extra/tui { Frame, Run }
 import ./arrival { Piece }
 import ./holes { Coverage, Hole, Holes }
 import ./look
@@ -14,7 +14,7 @@ table mark_for(coverage: Coverage) -> Run {
   :absent  => Run { text: "·", style: look.bad }
 }
 
-const chosen_mark = Run { text: "×", style: Style { color: :magenta, bold: true } }
+const chosen_mark = Run { text: "×", style: look.chosen }
 
 pub fn legend(pieces_per_cell: Piece) -> List<Run> {
   var runs: List<Run> = [mark_for(:whole), note(" here  ")]

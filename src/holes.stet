@@ -74,6 +74,8 @@ pub fn Holes.is_complete(self) -> Bool {
   @runs.is_empty()
 }
 
+pub fn Holes.count(self) -> Size { @runs.size }
+
 // Returns the hole that `piece` is in, or else the next one after it.
 pub fn Holes.first_from(self, piece: Int) -> Hole? {
   claim if result is some(hole) {

@@ -7,6 +7,7 @@ pub const muted = Style { dim: true }
 pub const good = Style { color: :green }
 pub const warning = Style { color: :yellow }
 pub const bad = Style { color: :red, bold: true }
+pub const chosen = Style { color: :magenta, bold: true }
 pub const live = Style { color: :cyan, bold: true }
 
 // Rounds up, so that it reads "now" only once the time has come.

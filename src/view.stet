@@ -3,7 +3,10 @@ import io
 import extra/term_ui as ui
 import extra/tui { Run, Style }
 import ./app { App, Refusal }
+import ./arrival { Piece }
+import ./detail
 import ./forecast { Forecast }
+import ./hole_map
 import ./look
 
 const poll_interval = 200ms
@@ -11,14 +14,27 @@ const poll_interval = 200ms
 // More than fit on one line of a wide terminal.
 const turns_shown = 40
 
-// What the screen remembers. `file` is a position in the list of editions, and `notice` says how
-// the last save went.
-pub data Cursor { file: Size = 0, notice: Run? = none }
+const shortcuts = [
+  ("s", "save request"),
+  ("q", "quit"),
+  ("↑↓", "file"),
+  ("←→", "hole"),
+  ("0-9", "jump"),
+  ("esc", "clear"),
+]
+
+// What the screen remembers.
+pub data Cursor {
+  file: Size = 0,        // a position in the list of editions
+  piece: Piece? = none,  // where the chosen hole is, in that edition
+  notice: Run? = none,   // how the last save went
+}
 
 table Column | title: Str    | width: ui.Length | align: ui.Align {
   file       | "File"        | :fill            | :left
   edition    | "Edition"     | :at_most(12)     | :left
   pieces     | "Pieces"      | :fit             | :right
+  map        | "Map"         | :percent(20)     | :left
   next_hole  | "Next hole"   | :fit             | :right
   complete   | "Complete in" | :fit             | :right
 }
@@ -26,9 +42,9 @@ table Column | title: Str    | width: ui.Length | align: ui.Align {
 // This runs again after every key or timer, so the state changes only inside handlers.
 pub fn show(edit state: App, edit cursor: Cursor, now: Moment) {
   if ui.every("poll", if state.reading is :behind { 1ms } else { poll_interval }) { state.poll() }
-  if ui.is_pressed(:char('s'), help: "save request") { cursor.notice = save(edit state, now) }
-  if cursor.notice is not none and ui.is_pressed(:escape, help: "dismiss") { cursor.notice = none }
-  if ui.is_pressed(:char('q'), help: "quit") { ui.quit() }
+  if ui.is_pressed(:char('s')) { cursor.notice = save(edit state, now) }
+  if ui.is_pressed(:escape) { cursor = Cursor { file: cursor.file } }
+  if ui.is_pressed(:char('q')) { ui.quit() }
 
   forecast = Forecast.new(state.watch, now)
   header(forecast)
@@ -38,12 +54,23 @@ pub fn show(edit state: App, edit cursor: Cursor, now: Moment) {
       ui.text("No pieces yet in {state.log.display()}.", style: look.muted)
     })
   } else {
-    file_list(forecast, edit cursor)
+    ui.with_size((_, rows) => {
+      file_list(forecast, edit cursor, rows / 2)
+      detail.show(forecast, cursor.file, edit cursor.piece)
+    })
   }
 
   log_troubles(state)
   if cursor.notice is some(notice) { ui.text(notice.text, style: notice.style) }
-  ui.key_help()
+  key_help()
+}
+
+fn key_help() {
+  runs = shortcuts.flat_map(((key, action)) => {
+    [Run { text: key, style: look.strong }, Run { text: " {action}  ", style: look.muted }]
+  })
+
+  ui.styled_text(runs, wraps: false)
 }
 
 fn save(edit state: App, now: Moment) -> Run {
@@ -96,16 +123,20 @@ fn loop_order(forecast: Forecast) {
   ui.styled_text(runs, wraps: false)
 }
 
-fn file_list(forecast: Forecast, edit cursor: Cursor) {
+fn file_list(forecast: Forecast, edit cursor: Cursor, max_rows: Size) {
   columns = Column.all.map(column => {
     ui.TableColumn { title: column.title, width: column.width, align: column.align }
   })
 
-  ui.panel("Files", height: :fill, () => {
-    count = forecast.watch.transfers.size
-    cursor.file = ui.table_list("files", columns, count, cursor.file, (row, column) => {
+  count = forecast.watch.transfers.size
+
+  // The border and the headings take three rows.
+  ui.panel("Files", height: :fixed(min(count + 3, max(max_rows, 4))), () => {
+    selected = ui.table_list("files", columns, count, cursor.file, (row, column) => {
       file_cell(forecast, row, Column.all[column])
     })
+
+    if selected != cursor.file { (cursor.file, cursor.piece) = (selected, none) }
   })
 }
 
@@ -116,6 +147,8 @@ fn file_cell(forecast: Forecast, row: Size, column: Column) {
     :file => (edition.file, look.plain)
     :edition => (edition.tag, look.muted)
     :pieces => ("{holes.total - holes.missing}/{holes.total}", look.plain)
+    :map =>
+      return ui.canvas(height: :fixed(1), (edit frame) => hole_map.draw_strip(edit frame, holes))
     :next_hole => (next_hole_text(forecast, row), look.plain)
     :complete => completion_text(forecast, row)
   }

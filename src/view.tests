@@ -154,3 +154,90 @@ test "a silent link is shown, and its countdowns stop" {
   expect desk.screen().contains("Loop: the link is silent") and desk.screen().contains("off air")
   expect not has_countdown(desk.screen().lines()[1..].join("\n"))
 }
+
+const down = "\x1b[B"
+const right = "\x1b[C"
+const left = "\x1b[D"
+
+test "the whole screen" {
+  var desk = desk_after_repeat()
+  desk.session.resize((72, 15))
+  _ = desk.press(down)
+  expect desk.frame().text().trim_end() == """
+    One Way Transfer Watch                                   1 of 2 complete
+    Loop of 0:10: a on air → b 0:03
+    ╭ Files ───────────────────────────────────────────────────────────────╮
+    │File                Edition Pieces Map          Next hole Complete in │
+    │a                   v1         3/3 ▇▇▇▇▇▇▇▇▇▇▇▇            ✓ complete │
+    │b                   v1         4/7 ▇▇····▇▇▇··▇      0:04        0:08 │
+    ╰──────────────────────────────────────────────────────────────────────╯
+    ╭ b, edition v1 ─────────────────────────────────────╮╭ Next chances ──╮
+    │1 ▇▇▇ ··· ··· ▇▇▇ ▇▇▇ ··· ▇▇▇                       ││2-3         0:04│
+    │                                                    ││6           0:08│
+    │                                                    ││                │
+    │▇ here  · missing  × chosen  1/cell                 ││                │
+    │3 missing in 2 holes, 0 repeats ignored             ││                │
+    ╰────────────────────────────────────────────────────╯╰────────────────╯
+    s save request  q quit  ↑↓ file  ←→ hole  0-9 jump  esc clear
+    """
+}
+
+// Returns the list of holes, from the top.
+fn Desk.listed_holes(edit self) -> Text {
+  rows = @screen().lines().filter_map(line => line.cut_text("││").1)
+  rows.map(row => row.trim_suffix("│").trim()).filter(row => not row.is_empty()).join(", ")
+}
+
+test "the holes are listed in the order that they'll come, without times until a repeat" {
+  var desk = Desk.new()
+  desk.receive(pass_of_a + pass_of_b)
+  expect desk.press(down).contains("No countdown until the loop has been seen to repeat.")
+  expect desk.listed_holes() == "2-3, 6"
+
+  desk.receive(pass_of_a + pass_of_b[..4])
+  expect desk.listed_holes() == "6 0:02, 2-3 0:08"
+}
+
+test "arrows and digits choose a hole, and Escape lets it go" {
+  append(log_of(["a v1 2/10", "a v1 5/10", "a v1 7/10"]))
+  var desk = Desk.new()
+  (keys, listed) = each(
+    ("{right}", "1, 3-4, 6, 8-10"),
+    ("{right}{right}", "3-4, 6, 8-10, 1"),
+    ("{left}", "8-10, 1, 3-4, 6"),
+    ("{left}{left}", "6, 8-10, 1, 3-4"),
+    ("{left}{right}", "1, 3-4, 6, 8-10"),
+    ("5", "6, 8-10, 1, 3-4"),
+  )
+  expect desk.press(keys).contains("×××")
+  expect desk.listed_holes() == listed
+  expect not desk.press("\x1b").contains("×××")
+}
+
+test "when the chosen hole is filled, the next one is chosen" {
+  append(log_of(["a v1 2/3"]))
+  var desk = Desk.new()
+  _ = desk.press(right)
+  desk.receive(["a v1 1/3"])
+  expect desk.screen().contains("▇▇▇ ▇▇▇ ×××")
+  desk.receive(["a v1 3/3"])
+  expect desk.screen().contains("Every piece is here, 0 repeats ignored")
+}
+
+type Side = Int where 0 <= it <= 90
+type Choices = List<u8> where it.size <= 12
+
+test "any keys work at any size" (columns: Side, rows: Side, choices: Choices) {
+  most = Int.max_value()
+  append(log_of(pass_of_a + pass_of_b.filter(piece => piece != "") + pass_of_a, -12))
+  append(log_of(["huge v1 {most - 1}/{most}", "huge v1 1/{most}", "one v1 1/1"], -2))
+  var desk = Desk.new((columns, rows / 3))
+  for choice in choices {
+    events = desk.session.active_events()
+    desk.session.send_event(events[choice % events.size])
+    desk.wait(300ms)
+    _ = desk.frame()
+  }
+
+  expect desk.cursor.file < desk.state.watch.transfers.size
+}
