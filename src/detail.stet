@@ -25,7 +25,7 @@ pub fn show(forecast: Forecast, index: Size, edit place: Piece?) {
       ui.canvas((edit frame) => draw_map(edit frame, holes, chosen, timetable))
       ui.label(tally(holes, transfer.repeats))
       if outlook is :unknown(doubt) and not holes.is_complete() {
-        ui.text(doubt.explanation, style: look.muted)
+        ui.label(doubt.explanation, style: look.muted)
       }
     })
 

@@ -13,9 +13,9 @@ const max_clock_lead = 2s
 // Why there's no countdown.
 pub table Doubt | label: Str    | explanation: Str {
   learning      | "learning"    | "No countdown until the loop has been seen to repeat."
-  replaced      | "replaced"    | "No countdown: a newer edition has appeared since this one was heard."
-  off_air       | "off air"     | "No countdown: this edition hasn't been heard for three laps."
-  future_dated  | "check clock" | "No countdown: the log's times are ahead of this computer's clock."
+  replaced      | "replaced"    | "No countdown: a newer edition has taken its place."
+  off_air       | "off air"     | "No countdown: it hasn't been heard for three laps."
+  future_dated  | "check clock" | "No countdown: the log is dated in the future."
 }
 
 pub type Outlook = expected(Timetable) | unknown(Doubt)

@@ -19,8 +19,12 @@ const chosen_mark = Run { text: "×", style: look.chosen }
 pub fn legend(pieces_per_cell: Piece) -> List<Run> {
   var runs: List<Run> = [mark_for(:whole), note(" here  ")]
   if pieces_per_cell > 1 { runs.extend([mark_for(:partial), note(" some  ")]) }
-  runs
-    + [mark_for(:absent), note(" missing  "), chosen_mark, note(" chosen  {pieces_per_cell}/cell")]
+  runs + [
+    mark_for(:absent),
+    note(" missing  "),
+    chosen_mark,
+    note(" chosen  {pieces_per_cell} per cell"),
+  ]
 }
 
 fn note(text: Str) -> Run { Run { text, style: look.muted } }

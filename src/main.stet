@@ -25,7 +25,8 @@ fn run_on_screen(edit state: App) -> ui.Ending {
   var cursor = view.Cursor {}
   (ending, received) = terminal.full_screen(time_to_stop, screen => with ScreenIo = screen.io() {
     // The state is too large to copy for each event, and the log can always rebuild it.
-    ui.run_without_undo((edit provider) => with ui.View = edit provider {
+    options = ui.Options { theme: view.theme }
+    ui.run_without_undo(options, (edit provider) => with ui.View = edit provider {
       view.show(edit state, edit cursor, Clock.now())
     })
   })

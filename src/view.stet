@@ -30,13 +30,18 @@ pub data Cursor {
   notice: Run? = none,   // how the last save went
 }
 
-table Column | title: Str    | width: ui.Length | align: ui.Align {
-  file       | "File"        | :fill            | :left
-  edition    | "Edition"     | :at_most(12)     | :left
-  pieces     | "Pieces"      | :fit             | :right
-  map        | "Map"         | :percent(20)     | :left
-  next_hole  | "Next hole"   | :fit             | :right
-  complete   | "Complete in" | :fit             | :right
+// Reverse video would turn the selected row's map inside out, so that row is bold and has a
+// pointer.
+pub const theme = ui.Theme { selection: look.strong }
+
+// A column is left out of a screen that's narrower than `shown_from`, to leave room for the names.
+table Column | title: Str    | width: ui.Length | align: ui.Align | shown_from: Size {
+  file       | "  File"      | :fill            | :left           | 0
+  edition    | "Edition"     | :at_most(12)     | :left           | 0
+  pieces     | "Pieces"      | :fit             | :right          | 0
+  map        | "Map"         | :percent(20)     | :left           | 72
+  next_hole  | "Next hole"   | :fit             | :right          | 60
+  complete   | "Complete in" | :fit             | :right          | 0
 }
 
 // This runs again after every key or timer, so the state changes only inside handlers.
@@ -54,8 +59,8 @@ pub fn show(edit state: App, edit cursor: Cursor, now: Moment) {
       ui.text("No pieces yet in {state.log.display()}.", style: look.muted)
     })
   } else {
-    ui.with_size((_, rows) => {
-      file_list(forecast, edit cursor, rows / 2)
+    ui.with_size((width, rows) => {
+      file_list(forecast, edit cursor, width, rows / 2)
       detail.show(forecast, cursor.file, edit cursor.piece)
     })
   }
@@ -123,8 +128,9 @@ fn loop_order(forecast: Forecast) {
   ui.styled_text(runs, wraps: false)
 }
 
-fn file_list(forecast: Forecast, edit cursor: Cursor, max_rows: Size) {
-  columns = Column.all.map(column => {
+fn file_list(forecast: Forecast, edit cursor: Cursor, width: Size, max_rows: Size) {
+  shown = Column.all.filter(column => width >= column.shown_from)
+  columns = shown.map(column => {
     ui.TableColumn { title: column.title, width: column.width, align: column.align }
   })
 
@@ -133,18 +139,18 @@ fn file_list(forecast: Forecast, edit cursor: Cursor, max_rows: Size) {
   // The border and the headings take three rows.
   ui.panel("Files", height: :fixed(min(count + 3, max(max_rows, 4))), () => {
     selected = ui.table_list("files", columns, count, cursor.file, (row, column) => {
-      file_cell(forecast, row, Column.all[column])
+      file_cell(forecast, row, shown[column], row == cursor.file)
     })
 
     if selected != cursor.file { (cursor.file, cursor.piece) = (selected, none) }
   })
 }
 
-fn file_cell(forecast: Forecast, row: Size, column: Column) {
+fn file_cell(forecast: Forecast, row: Size, column: Column, is_selected: Bool) {
   edition = forecast.watch.transfers.key_at(row)
   holes = forecast.watch.transfers.value_at(row).holes
   (text, style) = match column {
-    :file => (edition.file, look.plain)
+    :file => ("{if is_selected { "▸" } else { " " }} {edition.file}", look.plain)
     :edition => (edition.tag, look.muted)
     :pieces => ("{holes.total - holes.missing}/{holes.total}", look.plain)
     :map =>

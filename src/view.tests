@@ -9,7 +9,7 @@ with Fs, Disk, FileInfo, FileControl = FakeDisk.new()
 type Desk { state: App, cursor: Cursor = Cursor {}, session: ui.Session, now: Moment = start }
 
 fn Desk.new(size: (Int, Int) = (80, 24)) -> Desk {
-  var desk = Desk { state: App.new("log", "request"), session: ui.Session.new(size) }
+  var desk = Desk { state: App.new("log", "request"), session: ui.Session.new(size, theme) }
   desk.state.poll()
   _ = desk.screen()
   desk
@@ -167,19 +167,25 @@ test "the whole screen" {
     One Way Transfer Watch                                   1 of 2 complete
     Loop of 0:10: a on air → b 0:03
     ╭ Files ───────────────────────────────────────────────────────────────╮
-    │File                Edition Pieces Map          Next hole Complete in │
-    │a                   v1         3/3 ▇▇▇▇▇▇▇▇▇▇▇▇            ✓ complete │
-    │b                   v1         4/7 ▇▇····▇▇▇··▇      0:04        0:08 │
+    │  File              Edition Pieces Map          Next hole Complete in │
+    │  a                 v1         3/3 ▇▇▇▇▇▇▇▇▇▇▇▇            ✓ complete │
+    │▸ b                 v1         4/7 ▇▇····▇▇▇··▇      0:04        0:08 │
     ╰──────────────────────────────────────────────────────────────────────╯
     ╭ b, edition v1 ─────────────────────────────────────╮╭ Next chances ──╮
     │1 ▇▇▇ ··· ··· ▇▇▇ ▇▇▇ ··· ▇▇▇                       ││2-3         0:04│
     │                                                    ││6           0:08│
     │                                                    ││                │
-    │▇ here  · missing  × chosen  1/cell                 ││                │
+    │▇ here  · missing  × chosen  1 per cell             ││                │
     │3 missing in 2 holes, 0 repeats ignored             ││                │
     ╰────────────────────────────────────────────────────╯╰────────────────╯
     s save request  q quit  ↑↓ file  ←→ hole  0-9 jump  esc clear
     """
+}
+
+test "a narrow screen keeps the names, and drops the small maps" {
+  append(log_of(["python-3.13.tgz v1 1/2"]))
+  var desk = Desk.new((50, 16))
+  expect desk.screen().contains("▸ python-3.13.tgz v1 1/2 learning")
 }
 
 // Returns the list of holes, from the top.
