@@ -3,6 +3,9 @@
 //     2027-01-07T09:00:04.250Z gcc-13.tar.xz 9f3c2a 17/240
 import time
 
+// Some programs begin each text file with this.
+const byte_order_mark = "\u{feff}"
+
 // A piece's number, or how many pieces an edition has. Pieces are numbered from 1.
 pub type Piece = Int where it >= 1
 
@@ -24,7 +27,8 @@ pub table Damage | message: Str {
 // A name can't hold a space, so a torn line that runs into the next one has too many fields, and
 // isn't taken for a piece of some oddly named file.
 pub fn parse(line: [u8]) -> Arrival? {
-  text = line.trim().utf8() else fail Damage.not_text
+  decoded = line.utf8() else fail Damage.not_text
+  text = decoded.trim_prefix(byte_order_mark).trim()
   if text.is_empty() or text.starts_with("#") { return none }
 
   [stamp, file, tag, numbers] = text.words().list() else fail Damage.wrong_fields

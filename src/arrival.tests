@@ -12,6 +12,10 @@ test "tabs, padding, a CR and a time zone make no difference" {
   expect parse(" 2027-01-07T10:00:04.25+01:00\tlóg  v1 007/10\r") == parse("{stamp} lóg v1 7/10")
 }
 
+test "a byte-order mark doesn't cost the log its first piece" {
+  expect parse("\u{feff}{stamp} a v1 1/2")?.piece == 1
+}
+
 test "blank lines and comments aren't pieces" {
   expect parse(each("", " \r", "# started", "#{stamp} a v1 1/1")) is none
 }
