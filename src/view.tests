@@ -247,3 +247,21 @@ test "any keys work at any size" (columns: Side, rows: Side, choices: Choices) {
 
   expect desk.cursor.file < desk.state.watch.transfers.size
 }
+
+test "a log that's replaced by a copy of itself adds no progress, and no countdown" {
+  var desk = Desk.new()
+  desk.receive(pass_of_a + pass_of_b)
+  io.save("log", io.read("log"))
+  desk.wait(1s)
+  expect desk.screen().contains("b v1 4/7") and desk.screen().contains("3 repeats ignored")
+  expect desk.screen().contains("Loop: waiting for it to repeat")
+}
+
+test "a half-written line isn't a piece" {
+  append("{start} a v1 1/1")
+  var desk = Desk.new()
+  expect desk.screen().contains("0 of 0 complete")
+  append("0\n")
+  desk.wait(1s)
+  expect desk.screen().contains("0 of 1 complete") and desk.screen().contains("a v1 1/10")
+}

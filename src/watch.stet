@@ -54,6 +54,10 @@ pub fn Watch.record(edit self, arrival: Arrival) {
     }
   }
 
+  claim every edition: Edition {
+    @transfers.has(edition) == ((old @transfers).has(edition) or edition == arrival.edition)
+  }
+
   // A new piece advances its own edition by one, and a repeat advances nothing.
   spec is_new = not (old self).has_piece(arrival.edition, arrival.piece)
   claim every edition: Edition {

@@ -1,6 +1,6 @@
 // Types into the built program, PROGRAM, on a terminal of its own, and checks what it draws.
 //
-// Keep this to starting, a key or two and quitting. Test whole screens with a ui.Session.
+// It follows a log as that grows to a million lines, and saves a request for half a million holes.
 import exec
 import io
 import net
@@ -14,6 +14,24 @@ fn wait_for(terminal: net.Conn, edit screen: tui.Pane, text: Str) {
     output = tasks.limit_waits(10s, () => terminal.next()) catch _ { none }
     _ = screen.push(output else panic("it didn't show {text}, but {screen.frame(0).text()}"))
   }
+}
+
+const large_total = 1_500_000
+
+// Adds an edition that has lost every third piece, and returns the ranges to request for it.
+fn log_large_edition() -> Text {
+  now = "{Clock.now()}"
+  var lines = "", lost = List<Text>()
+  for piece in 1..=large_total {
+    if piece % 3 == 0 {
+      lost.push("{piece}")
+    } else {
+      lines.add("{now} os.iso v7 {piece}/{large_total}\n")
+    }
+  }
+
+  io.append_lines("receiver.log", lines)
+  lost.join(",")
 }
 
 fn main() {
@@ -33,6 +51,16 @@ fn main() {
   wait_for(terminal, edit screen, "1/3")
   io.append_lines("receiver.log", "{Clock.now()} gcc.tar v1 3/3\n")
   wait_for(terminal, edit screen, "2/3")
+
+  ranges = log_large_edition()
+  wait_for(terminal, edit screen, "1000000/1500000")
+  terminal.add("s".bytes)
+  wait_for(terminal, edit screen, "Saved a request for 500001 pieces of 2 files")
+  request = io.read_text("resend-request.txt")
+  if request.lines()[1..3] != ["gcc.tar v1 2/3", "os.iso v7 {ranges}/{large_total}"] {
+    panic("the request is wrong")
+  }
+
   terminal.add("q".bytes)
 
   // Read to the end, since it can't end while the terminal's buffer is full.
