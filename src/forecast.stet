@@ -63,6 +63,7 @@ fn doubt_about(watch: Watch, edition: Edition, rhythm: Rhythm, lap: Lap?, now: M
 
 // `index` is a position in the watch's transfers.
 pub fn Forecast.outlook(self, index: Size) -> Outlook {
+  require index < @watch.transfers.size
   claim if result is :expected(_) { @watch.has_seen_repeat() }
 
   edition = @watch.transfers.key_at(index)

@@ -1,4 +1,5 @@
 import random
+import ./arrival { Arrival }
 import ./logs { hear, start }
 
 // A sender that sends a piece each second, and the watch at the other end.
@@ -132,4 +133,27 @@ test "on a steady link that loses a third, each file completes when it was said 
   }
 
   expect link.report() == waits.join(" ")
+}
+
+type Few = Int where 0 <= it <= 3
+
+test "however wild the log, a countdown is at most a lap" (
+  lines: List<(Duration, Few, Few)>,
+  later: Duration,
+) {
+  var watch = Watch.new(), time = start
+  for (step, file, quarter) in lines {
+    total = [1, 4, 5000, Int.max_value()][file]
+    time += step
+    edition = Edition { file: "{file}", tag: "v1", total }
+    watch.record(Arrival { time, edition, piece: total - total / 4 * quarter })
+  }
+
+  forecast = Forecast.new(watch, time + later)
+  for turn in forecast.order() {
+    transfer = watch.transfers.value_at(turn.index)
+    :expected(timetable) = forecast.outlook(turn.index) else panic("it's in the loop")
+    lap = shorter(transfer.rhythm.lap(), forecast.lap) else panic("it has a lap")
+    if timetable.until_complete(transfer.holes) is some(wait) { expect 0s <= wait <= lap + 2s }
+  }
 }

@@ -5,6 +5,9 @@ import ./arrival { Piece }
 // Lines this close together may be out of order, or be a copy of one piece that came twice.
 const jitter = 1s
 
+// No piece is later than this, however slow the pace seems after an outage.
+const max_lateness = 10s
+
 // Laps are timed at one piece in each of this many stretches of the edition, to bound the memory.
 const stretches = 1024
 
@@ -116,7 +119,7 @@ fn Rhythm.is_straggler(self, seen: Sighting) -> Bool {
   // The margin is wide because the pace may be a poor guess.
   pace = @pace() else return false
   way_round = pace.time_for(@total - (@latest.piece - seen.piece)) else return false
-  elapsed < way_round / 4
+  elapsed < min(way_round / 4, max_lateness)
 }
 
 fn Rhythm.continues_pass(self, seen: Sighting) -> Bool {

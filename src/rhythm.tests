@@ -103,3 +103,11 @@ test "a long edition is timed in little memory" {
 
   expect rhythm.lap() == 5000s and rhythm.stopwatch.marks.size <= 1024
 }
+
+test "a long outage in the very first pass doesn't hide the passes after it" {
+  var listener = Listener {}
+  listener.pass(0s, [1, 2])
+  listener.pass(12h, all[2..])
+  listener.pass(12h + 60s)
+  expect listener.pass(12h + 120s) == 60s and listener.time_per_piece() == 2s
+}
