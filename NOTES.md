@@ -4,6 +4,8 @@
 - **What does the receiver's log look like?** The spec doesn't say, so this program defines it: one line for each piece, as `TIME FILE EDITION PIECE/TOTAL`. A receiver that writes something else needs a change to src/arrival.stet alone.
 - **What does the sender's side want in a resend request?** The spec only says that it's compact and exact. It's plain text, with a line of ranges for each unfinished edition.
 - **Should a request ask for an edition that a newer one has replaced?** The log can't show whether anyone still needs it, so the request includes it.
+- **Whose repeat allows a countdown?** Here it's the loop's: once one file has come round again, every file gets a countdown, even one that has been heard only once.
+- **Does the sender send each file's pieces in ascending order, at a fairly even pace?** The countdowns assume so, since a piece that has never arrived has no time of its own to go by. Progress and the request don't depend on it.
 
 ## Rules that must always hold
 1. A file is called complete only when every piece of one edition has arrived. Pieces of different editions never add up.
@@ -12,3 +14,19 @@
 4. No countdown appears before a repeat has been seen.
 5. A damaged or half-written line of the log never counts as a piece.
 6. The receiver's log is never changed.
+
+## Other rules
+- An edition is a file's name, its tag and its total together. A line with another total gets a row of its own.
+- A file of which no piece has arrived is unknown, so it's neither listed nor requested.
+- A line counts only once its newline is written. A damaged line is skipped, and the screen shows how many were, and why the last was.
+- The log is read from its first line at each start, and nothing else is remembered. It has to be a plain file. If it's missing or unreadable, the screen says so and keeps trying.
+- When the log is rotated or emptied, the pieces that were already read still count, until the program quits.
+- A save replaces the earlier request whole, even when nothing is missing. It's refused while the log hasn't been read to its end, and if the request's file is the log.
+- Only a repeat that shows the loop going round starts the countdowns. A piece that's said twice in a row, a copy within a second, and a file of one piece don't.
+- A lap that becomes shorter, or up to half as long again, is learned at the next repeat. One that grows more has to happen twice, since an outage looks the same.
+- A piece reads "now" for a second after it's due, and then counts down to the next lap.
+- Countdowns go by this computer's clock, which has to agree with the log's. An unfinished edition shows a word instead when there's no countdown:
+  - "learning": the loop hasn't repeated, or the edition doesn't fit in the lap that's known.
+  - "replaced": a new edition of the file has appeared since this one was last heard.
+  - "off air": it hasn't been heard for three laps.
+  - "check clock": its last piece is dated more than 2 s in the future.
