@@ -45,6 +45,9 @@ pub fn text(items: [Item], now: Moment) -> Text {
   var lines = "# resend request, {now}\n"
   for item in items {
     ranges = item.holes.map(hole => "{hole}").join(",")
+
+    // A name such as #notes# is indented, or its line would be a comment.
+    if item.edition.file.starts_with("#") { lines.add(" ") }
     lines.add("{item.edition.file} {item.edition.tag} {ranges}/{item.edition.total}\n")
   }
 

@@ -37,6 +37,11 @@ fn pieces_asked(request: Str) -> List<Text> {
   asked
 }
 
+test "a file whose name begins with # isn't taken for a comment" {
+  file = each("#notes#", "#")
+  expect pieces_asked(request_after(["{file} v1 2/3"])) == ["{file} v1 1/3", "{file} v1 3/3"]
+}
+
 type Name = a | b
 type SmallPiece = Int where 1 <= it <= 6
 
@@ -53,4 +58,29 @@ test "the text asks once for each piece that the log lacks" (
   }
 
   expect pieces_asked(request_after(log.map(line => line[..]))) == lacking.keys()
+}
+
+// Each of these could be mistaken for some other part of a request.
+table OddName | word: Str {
+  backup      | "#notes#"
+  hash        | "#"
+  ending      | "end,"
+  ranges      | "1-2,4/9"
+  folder      | "../tools/gcc"
+  wide_space  | "年\u{a0}報"
+}
+
+type Total = Int where 1 <= it <= 1200
+type Passes = List<(OddName, OddName, Total, List<u16>)> where it.size <= 5
+
+test "the text reads back whatever the names and totals are" (passes: Passes) {
+  var sent = Set<Text>(), log = List<Text>()
+  for (file, tag, total, picks) in passes {
+    pieces = List.filled_by(total, i => "{file.word} {tag.word} {i + 1}/{total}")
+    if not picks.is_empty() { sent.extend(pieces) }  // Otherwise the edition is unknown.
+    for pick in picks { log.push(pieces[pick % total]) }
+  }
+
+  expect pieces_asked(request_after(log.map(line => line[..])))
+    == sent.keys().filter(piece => not log.has(piece))
 }
