@@ -1,4 +1,5 @@
 // The running program's state, and what it does with files. It knows nothing about the screen.
+import file_details
 import io
 import ./arrival { Damage }
 import ./follower { Follower }
@@ -16,6 +17,7 @@ pub data Skipped { count: Size, line_number: Size, damage: Damage }
 pub table Refusal | message: Str {
   log_is_unread   | "the log hasn't been read to its end"
   is_the_log      | "the request would overwrite the log"
+  may_be_the_log  | "the log is away, and a link could put the request in its place"
 }
 
 pub type App {
@@ -63,9 +65,28 @@ pub fn App.save_request(edit self, now: Moment) -> Text {
   // A request that was made from part of the log could ask for pieces that have arrived.
   @poll()
   if @reading is not :up_to_date { fail Refusal.log_is_unread }
-  if io.is_same_file(@log, @request_file) { fail Refusal.is_the_log }
+  @check_apart_from_log(@request_file)
 
   items = request.items(@watch)
   io.save(@request_file, request.text(items, now))
   request.summary(items)
+}
+
+// Fails if a save to `path` could change the log. While that's being rotated, it's both the file
+// that was moved aside and the name that this left free.
+fn App.check_apart_from_log(self, path: Path) {
+  (target, log) = (io.stat(path), io.stat(@log))
+  if target is some(file) {
+    if @follower.is_reading(file) or log?.is_same_file(file) == true { fail Refusal.is_the_log }
+  }
+
+  // This compares paths that lead to nothing too, but it doesn't follow a link to nothing.
+  if io.is_within(path, @log) { fail Refusal.is_the_log }
+  if target is none and log is none and (is_link(path) or is_link(@log)) {
+    fail Refusal.may_be_the_log
+  }
+}
+
+fn is_link(path: Path) -> Bool {
+  file_details.metadata(path, follow: false) is some(found) and found.kind is :link
 }

@@ -36,6 +36,11 @@ pub fn Follower.read_chunk(edit self, path: Path, handle: fn(Size, [u8])) -> Boo
   true
 }
 
+// Whether this is the file that's open, whatever that's called by now.
+pub fn Follower.is_reading(self, stat: system.Stat) -> Bool {
+  @file is some(file) and stat.is_same_file(file.stat())
+}
+
 fn Place.advance(edit self, file: io.File, handle: fn(Size, [u8])) -> Bool {
   if file.read_exact(@at - @tail.size, @tail.size) != @tail { self = Place.start() }
 

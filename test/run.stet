@@ -1,7 +1,6 @@
 // Types into the built program, PROGRAM, on a terminal of its own, and checks what it draws.
-//
-// It follows a log as that grows to a million lines, and saves a request for half a million holes.
 import exec
+import file_details
 import io
 import net
 import settings
@@ -16,6 +15,7 @@ fn wait_for(terminal: net.Conn, edit screen: tui.Pane, text: Str) {
   }
 }
 
+const request_file: Path = "resend-request.txt"
 const large_total = 1_500_000
 
 // Adds an edition that has lost every third piece, and returns the ranges to request for it.
@@ -34,8 +34,8 @@ fn log_large_edition() -> Text {
   lost.join(",")
 }
 
-fn main() {
-  program = settings.program("PROGRAM") else panic("PROGRAM isn't set")
+// Runs a command line, lets `operate` use its terminal, and then quits it.
+fn run<E>(command: exec.Command, operate: fn(net.Conn, edit tui.Pane) fails E) {
   options = exec.Start {
     input: :terminal,
     output: :terminal,
@@ -44,10 +44,19 @@ fn main() {
     input_permit: exec.any_input(),
   }
 
-  io.append_lines("receiver.log", "{Clock.now()} gcc.tar v1 1/3\n")
-  :started(child) = exec.start("{program} receiver.log", options) else panic("it didn't start")
+  :started(child) = exec.start(command, options) else panic("it didn't start")
   terminal = Exec.stream(child, :input) else panic("it has no terminal")
   var screen = tui.Pane.new(80, 24, 0)
+  operate(terminal, edit screen)
+  terminal.add("q".bytes)
+
+  // Read to the end, since it can't end while the terminal's buffer is full.
+  while tasks.limit_waits(10s, () => terminal.next()) is not none {}
+  if not exec.wait_for_end(child) is :exited(0) { panic("it didn't end cleanly") }
+}
+
+// Follows a log as that grows to a million lines, and saves a request for half a million holes.
+fn follow_large_log(terminal: net.Conn, edit screen: tui.Pane) {
   wait_for(terminal, edit screen, "1/3")
   io.append_lines("receiver.log", "{Clock.now()} gcc.tar v1 3/3\n")
   wait_for(terminal, edit screen, "2/3")
@@ -56,14 +65,58 @@ fn main() {
   wait_for(terminal, edit screen, "1000000/1500000")
   terminal.add("s".bytes)
   wait_for(terminal, edit screen, "Saved a request for 500001 pieces of 2 files")
-  request = io.read_text("resend-request.txt")
+  request = io.read_text(request_file)
   if request.lines()[1..3] != ["gcc.tar v1 2/3", "os.iso v7 {ranges}/{large_total}"] {
     panic("the request is wrong")
   }
+}
 
-  terminal.add("q".bytes)
+// The program is given `operand`, which leads to `log`, and that's then moved to `moved_to`.
+data Rotation { operand: Path, log: Path, moved_to: Path, answer: Text }
 
-  // Read to the end, since it can't end while the terminal's buffer is full.
-  while tasks.limit_waits(10s, () => terminal.next()) is not none {}
-  if not exec.wait_for_end(child) is :exited(0) { panic("it didn't end cleanly") }
+// The fake disk doesn't apply the program's limits, which decide what it may learn about a link.
+fn rotations() -> List<Rotation> {
+  [
+    Rotation {
+      operand: request_file,
+      log: request_file,
+      moved_to: "old",
+      answer: "overwrite the log",
+    },
+    Rotation { operand: "log", log: "log", moved_to: request_file, answer: "overwrite the log" },
+    Rotation { operand: "link", log: request_file, moved_to: "old", answer: "a link could put" },
+    Rotation { operand: "log", log: "log", moved_to: "old", answer: "Saved a request for 2" },
+    // The request exists by now, so it's known not to be where the link leads.
+    Rotation { operand: "link", log: "log", moved_to: "old", answer: "Saved a request for 2" },
+  ]
+}
+
+// Presses s just after the log has been moved aside.
+fn save_during(rotation: Rotation, terminal: net.Conn, edit screen: tui.Pane) {
+  wait_for(terminal, edit screen, "1/3")
+  written = io.read(rotation.log)
+  io.rename(rotation.log, rotation.moved_to)
+  terminal.add("s".bytes)
+  wait_for(terminal, edit screen, rotation.answer)
+  if io.exists(rotation.log) or io.read(rotation.moved_to) != written {
+    panic("the log was changed")
+  }
+}
+
+fn main() {
+  program = settings.program("PROGRAM") else panic("PROGRAM isn't set")
+  io.append_lines("receiver.log", "{Clock.now()} gcc.tar v1 1/3\n")
+  run("{program} receiver.log", (terminal, edit screen) => follow_large_log(terminal, edit screen))
+  io.remove(request_file)
+
+  for rotation in rotations() {
+    io.append_lines(rotation.log, "{Clock.now()} gcc.tar v1 1/3\n")
+    file_details.make_symlink(rotation.log, "link")
+    run("{program} {exec.any_argument(rotation.operand)}", (terminal, edit screen) => {
+      save_during(rotation, terminal, edit screen)
+    })
+
+    io.remove("link")
+    io.remove(rotation.moved_to)
+  }
 }
