@@ -2,6 +2,7 @@
 
 ## Open questions about the spec
 - **What does the receiver's log look like?** The spec doesn't say, so this program defines it: one line for each piece, as `TIME FILE EDITION PIECE/TOTAL`. A receiver that writes something else needs a change to src/arrival.stet alone.
+- **Does the receiver ever put a newline after a line that it didn't finish?** Lines have no checksum, so `1/12` that's cut to `1/1` and then ended can't be told from a sound line. It would get a row of its own, and leave the real edition alone. A torn line that runs into the next piece's line is skipped.
 - **What does the sender's side want in a resend request?** The spec only says that it's compact and exact. It's plain text, with a line of ranges for each unfinished edition.
 - **Should a request ask for an edition that a newer one has replaced?** The log can't show whether anyone still needs it, so the request includes it.
 - **Whose repeat allows a countdown?** Here it's the loop's: once one file has come round again, every file gets a countdown, even one that has been heard only once.
@@ -20,7 +21,7 @@
 - A file of which no piece has arrived is unknown, so it's neither listed nor requested.
 - A line counts only once its newline is written. A damaged line is skipped, and the screen shows how many were, and why the last was.
 - The log is read from its first line at each start, and nothing else is remembered. It has to be a plain file. If it's missing or unreadable, the screen says so and keeps trying.
-- When the log is rotated or emptied, the pieces that were already read still count, until the program quits.
+- When the log is rotated or emptied, the pieces that were already read still count, until the program quits. Lines that are wiped before they're read are lost, and so is a line that a rotation cuts in two, or a log that comes and goes between two looks, which are 200 ms apart.
 - A save replaces the earlier request whole, even when nothing is missing. It's refused while the log hasn't been read to its end, and if the request's file is the log. During a rotation, that's both the log's name and the file that was moved aside, for as long as it's being read.
 - While neither the log nor the request exists, and one of their names is a link, a save is refused, since the two may lead to one place.
 - Only a repeat that shows the loop going round starts the countdowns. A piece that's said twice in a row, a copy within a second, and a file of one piece don't.

@@ -1,6 +1,7 @@
 import file_details
+import random
 import system { FakeDisk }
-import ./logs { log_of, start }
+import ./logs { log_of, pieces_asked, start }
 
 with Fs, Disk, FileInfo, FileControl = FakeDisk.new()
 
@@ -51,4 +52,139 @@ test "a request can be saved beside a log that was moved aside" {
   var state = app_after_move("logs/now", request_file)
   expect state.save_request(start) == "1 piece of 1 file"
   expect io.read_text(request_file).contains("\na v1 2/2\n")
+}
+
+// What a file holds now, and what it held at the last look.
+data LogFile { now: List<u8> = [], before: List<u8> = [] }
+
+// A receiver that does all that it can to its log, and a plain model of what should be made of it.
+// The model doesn't parse: it looks each line up among the sound ones that were made.
+type Receiver {
+  rng: random.Rng,
+  time: Moment = start,
+  // Where it's writing, and the rest of the line that it's in.
+  path: Path = "log",
+  unwritten: List<u8> = [],
+  is_torn: Bool = false,
+  // Each sound line, and its piece, such as "a v1 2/12".
+  sound: Map<List<u8>, Text> = Map(),
+  // The files that it has written since the last look.
+  files: List<LogFile> = [LogFile {}],
+  arrived: List<Text> = [],
+  skipped: Size = 0,
+}
+
+// Cut short, a total of 12 reads as 1, and would make a complete edition.
+const editions = [("a v1", 12), ("a v2", 12), ("a v1", 2), ("#b# v1", 3), ("é 7", 1)]
+
+fn Receiver.next_line(edit self) -> List<u8> {
+  @time += 1s
+  (edition, total) = editions[@rng.below(editions.size)]
+  piece = "{edition} {1 + @rng.below(total)}/{total}"
+  line = "{@time} {piece}"
+  @sound[copy line.bytes] = piece
+  match @rng.below(16) {
+    0 => concat(["# {line}\n"])
+    // A newline straight after a torn line makes it whole, and no reader could know (NOTES.md).
+    1 if not @is_torn => concat(["\n"])
+    2 => concat(["{@time} {edition} {total + 1}/{total}\n"])
+    3 => concat(["{@time} {edition} 0/{total}\n"])
+    4 => concat(["{line} and more\n"])
+    5 => concat(["{@time}? {piece}\n"])
+    6 => concat(["{@time} ", [[u8(0xff), 0, 0x1b][@rng.below(3)]], "{piece}\n"])
+    7 | 8 => concat(["{line}\r\n"])
+    else => concat(["{line}\n"])
+  }
+}
+
+fn Receiver.write(edit self, count: Size) {
+  var bytes = List<u8>()
+  while bytes.size < count {
+    if @unwritten.is_empty() { (@unwritten, @is_torn) = (@next_line(), false) }
+    bytes.push(@unwritten.remove(0))
+  }
+
+  append(@path, bytes)
+  @files[@files.size - 1].now.extend(bytes)
+}
+
+// Notes the lines that have become whole since the last look.
+fn Receiver.look(edit self) {
+  for LogFile { now, before } in copy @files {
+    lines = now.split('\n').list()
+    already_seen = if now.starts_with(before) { before.count(byte => byte == '\n') } else { 0 }
+    for line in lines[already_seen..lines.size - 1] {
+      if @sound.get(line.trim()) is some(piece) {
+        @arrived.push(piece)
+      } else if line.utf8() is none or (line.trim().first() is some(first) and first != '#') {
+        @skipped += 1
+      }
+    }
+  }
+
+  current = copy @files[@files.size - 1].now
+  @files = [LogFile { now: current, before: current }]
+}
+
+fn Receiver.lacking(self) -> List<Text> {
+  var sent = Set<Text>()
+  for piece in @arrived {
+    for (edition, total) in editions {
+      pieces = List.filled_by(total, i => "{edition} {i + 1}/{total}")
+      if pieces.has(piece) { sent.extend(pieces) }
+    }
+  }
+
+  sent.keys().filter(piece => not @arrived.has(piece))
+}
+
+fn save_and_compare(edit state: App, edit receiver: Receiver) {
+  _ = state.save_request(start)
+  receiver.look()
+  expect pieces_asked(io.read_text("request")) == receiver.lacking()
+  expect io.read(receiver.path) == receiver.files[0].now
+
+  transfers = state.watch.transfers.values()
+  different = Set.of(receiver.arrived).size
+  expect transfers.sum(transfer => transfer.holes.total - transfer.holes.missing) == different
+  expect transfers.sum(transfer => transfer.repeats) == receiver.arrived.size - different
+  expect (state.skipped?.count else 0) == receiver.skipped
+}
+
+type Step = save | tear | rotate | empty
+type Steps = List<Step> where it.size <= 40
+
+test "only whole, sound lines count, through damage, cut writes and rotation" (
+  steps: Steps,
+  seed: u32,
+) {
+  var receiver = Receiver { rng: random.new(seed) }, state = App.new("log", "request")
+  append("log", "")
+  state.poll()
+  for step in steps {
+    receiver.write(receiver.rng.below([1, 40, 400][receiver.rng.below(3)]))
+    match step {
+      :tear => (receiver.unwritten, receiver.is_torn) = ([], true)
+      :save => save_and_compare(edit state, edit receiver)
+      :empty => {
+        io.open_to_write(receiver.path).resize(0)
+        receiver.files[receiver.files.size - 1].now.clear()
+      }
+      // A rotation takes two steps, and the receiver goes on writing between them.
+      :rotate if receiver.path.display() == "log" => {
+        // A log that came and went between two polls could never be found.
+        if receiver.files.size > 1 { save_and_compare(edit state, edit receiver) }
+        io.rename("log", "log.1")
+        receiver.path = "log.1"
+        if receiver.rng.below(2) == 0 { append("log", "") }
+      }
+      :rotate => {
+        receiver.path = "log"
+        receiver.files.push(LogFile {})
+        append("log", "")
+      }
+    }
+  }
+
+  save_and_compare(edit state, edit receiver)
 }

@@ -12,33 +12,54 @@ type Place { at: Int = 0, tail: List<u8> = [], lines: LineReader }
 
 fn Place.start() -> Place { Place { lines: LineReader.new(system.no_limit) } }
 
-pub type Follower { file: io.File?, place: Place }
+// The first of `files` is being read. The others have had the log's name since, and are held open
+// in case they're moved aside too.
+pub type Follower { files: List<io.File>, place: Place }
 
-pub fn Follower.new() -> Follower { Follower { file: none, place: Place.start() } }
+pub fn Follower.new() -> Follower { Follower { files: [], place: Place.start() } }
 
 // Reads the next chunk of the log, and passes each line that it finishes to `handle`, with its
 // number. Returns false if there was nothing more to read.
 pub fn Follower.read_chunk(edit self, path: Path, handle: fn(Size, [u8])) -> Bool {
-  // This comes before the read, so that a rotated log's last lines can't slip in between the two.
-  named = io.stat(path)
-  if named is some(stat) and stat.kind is not :file { fail io.error(path, :not_file) }
+  @open_if_new(path)
 
-  if @file is some(file) {
-    if @place.advance(file, handle) { return true }
-
-    // A receiver goes on writing to its old log until it has begun the new one.
-    is_replaced = named is some(stat) and stat.size > 0 and not stat.is_same_file(file.stat())
-    if not is_replaced { return false }
+  // A receiver goes on writing to its old log until it has begun the new one. This comes before the
+  // read, so that the old log's last lines can't slip in between the two.
+  var is_replaced = false
+  for file in @files[1..] {
+    if file.size() > 0 { is_replaced = true }
   }
 
-  @file = io.open(path)
+  if @place.advance(@files[0], handle) { return true }
+  if not is_replaced { return false }
+
+  _ = @files.remove(0)
   @place = Place.start()
   true
 }
 
-// Whether this is the file that's open, whatever that's called by now.
+fn Follower.open_if_new(edit self, path: Path) {
+  if io.stat(path) is some(stat) {
+    if stat.kind is not :file { fail io.error(path, :not_file) }
+    if @is_reading(stat) { return }
+  } else if not @files.is_empty() {
+    return
+  }
+
+  @files.push(io.open(path))
+
+  // An idle link's logs would pile up, so one that's still empty after two rotations is let go.
+  stale = @files.size - 3
+  if stale > 0 and @files[stale].size() == 0 { _ = @files.remove(stale) }
+}
+
+// Whether this is one of the files that are open, whatever it's called by now.
 pub fn Follower.is_reading(self, stat: system.Stat) -> Bool {
-  @file is some(file) and stat.is_same_file(file.stat())
+  for file in @files {
+    if stat.is_same_file(file.stat()) { return true }
+  }
+
+  false
 }
 
 fn Place.advance(edit self, file: io.File, handle: fn(Size, [u8])) -> Bool {

@@ -57,6 +57,30 @@ test "a rotated log is read to its end, and then the new one from its start" {
   expect new_lines(edit follower) == ["2 b", "1 c"]
 }
 
+test "a new log that's moved aside before its first line was seen is still read" {
+  var follower = follower_after("a\n")
+  io.rename("log", "log.2")
+  append("log", "")
+  expect new_lines(edit follower) == []
+  append("log", "b\n")
+  io.rename("log", "log.1")
+  append("log", "c\n")
+  expect new_lines(edit follower) == ["1 b", "1 c"]
+}
+
+test "an idle log can be rotated for ever" {
+  var follower = follower_after("a\n")
+  for _ in 0..20 {
+    io.rename("log", "log.1")
+    append("log", "")
+    expect new_lines(edit follower) == [] and Fs.open_count() <= 3
+  }
+
+  append("log.1", "b\n")
+  append("log", "c\n")
+  expect new_lines(edit follower) == ["1 b", "1 c"]
+}
+
 test "a log that was emptied is read from its start, however far it has grown since" {
   var follower = follower_after("first\ntorn")
   line = each("b", "123456789", "longer than the old log")

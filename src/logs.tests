@@ -1,4 +1,4 @@
-// Helpers that build logs for the other tests.
+// Helpers that build logs and read requests, for the other tests.
 import ./arrival
 import ./watch { Watch }
 
@@ -19,4 +19,19 @@ pub fn hear(edit watch: Watch, time: Duration, piece: Str) {
 // Returns the text of a log that has one of these pieces each second, from `first_second` on.
 pub fn log_of(pieces: [Str], first_second: Int = 0) -> Text {
   List.filled_by(pieces.size, i => "{start + 1s * (first_second + i)} {pieces[i]}\n").join("")
+}
+
+// Reads a request as the sender would, and returns each piece that it would send.
+pub fn pieces_asked(request: Str) -> List<Text> {
+  var asked = List<Text>()
+  for line in request.lines().filter(line => not line.starts_with("#")) {
+    [file, tag, numbers] = line.words().list() else panic("expected three fields")
+    (ranges, some(total)) = numbers.cut('/') else panic("expected a total")
+    for range in ranges.split(',') {
+      ends = range.split('-').map(end => end.to_int() else panic("expected a number"))
+      for piece in ends[0]..=ends[ends.size - 1] { asked.push("{file} {tag} {piece}/{total}") }
+    }
+  }
+
+  asked
 }

@@ -1,4 +1,4 @@
-import ./logs { start, watch_of }
+import ./logs { pieces_asked, start, watch_of }
 
 fn request_after(pieces: [Str]) -> Text { text(items(watch_of(pieces)), start) }
 
@@ -20,21 +20,6 @@ test "the largest totals add up" {
   most = Int.max_value()
   expect summary(items(watch_of(["a v1 1/{most}", "b v1 1/{most}"])))
     == "18446744073709551612 pieces of 2 files"
-}
-
-// Reads a request as the sender would, and returns each piece that it would send.
-fn pieces_asked(request: Str) -> List<Text> {
-  var asked = List<Text>()
-  for line in request.lines().filter(line => not line.starts_with("#")) {
-    [file, tag, numbers] = line.words().list() else panic("expected three fields")
-    (ranges, some(total)) = numbers.cut('/') else panic("expected a total")
-    for range in ranges.split(',') {
-      ends = range.split('-').map(end => end.to_int() else panic("expected a number"))
-      for piece in ends[0]..=ends[ends.size - 1] { asked.push("{file} {tag} {piece}/{total}") }
-    }
-  }
-
-  asked
 }
 
 test "a file whose name begins with # isn't taken for a comment" {
