@@ -3,7 +3,7 @@ import io
 import streams { LineReader }
 import system
 
-// This much of what was read last is compared with the file before each read. The size alone
+// This much of what was read last is compared with the file after each read. The size alone
 // wouldn't show that a log had been emptied and had then grown past the same point.
 const tail_bytes = 256
 
@@ -63,10 +63,17 @@ pub fn Follower.is_reading(self, stat: system.Stat) -> Bool {
 }
 
 fn Place.advance(edit self, file: io.File, handle: fn(Size, [u8])) -> Bool {
-  if file.read_exact(@at - @tail.size, @tail.size) != @tail { self = Place.start() }
-
   var chunk = List<u8>()
-  if not file.read_more(@at, edit chunk) { return false }
+  has_more = file.read_more(@at, edit chunk)
+
+  // This comes after the read, or the log could be emptied between the two, and the start of one
+  // line would be joined to the end of another.
+  if file.read_exact(@at - @tail.size, @tail.size) != @tail {
+    self = Place.start()
+    return true
+  }
+
+  if not has_more { return false }
   @at += chunk.size
   @tail = copy (@tail + chunk.last_items(tail_bytes)).last_items(tail_bytes)
 

@@ -1,4 +1,4 @@
-import system { FakeDisk }
+import system { FakeDisk, OpenFile }
 
 with Fs, Disk, FileInfo, FileControl = FakeDisk.new()
 
@@ -87,4 +87,37 @@ test "a log that was emptied is read from its start, however far it has grown si
   io.open_to_write("log").resize(0)
   append("log", "{line}\n")
   expect new_lines(edit follower) == ["1 {line}"]
+}
+
+// Plays a receiver that empties the log and writes it again, after this many of the follower's
+// reads.
+type Rewriter { reads_left: Int, text: Text }
+
+fn Rewriter.before_read(edit self) {
+  if @reads_left == 0 { Fs.files["log"] = copy @text.bytes }
+  @reads_left -= 1
+}
+
+Rewriter is Disk {
+  fn read_at(edit self, f: OpenFile, at: Int, edit into: [u8]) -> Disk.read_at {
+    @before_read()
+    Disk.read_at(f, at, edit into)
+  }
+
+  fn read_at_yielding(edit self, f: OpenFile, at: Int, edit into: [u8]) -> Disk.read_at_yielding {
+    @before_read()
+    Disk.read_at_yielding(f, at, edit into)
+  }
+
+  forward open, size, stat_file, open_like, open_to_change, open_above, save_target, draft
+  forward draft_in_turn, draft_like, create_to_replace, publish, copy_range
+  forward write_at, sync, sync_yielding, resize, reserve, truncate_and_reopen, lock, is_locked
+  forward sync_parent, unlink, keep_open, free_space, close, real_path
+}
+
+test "a log that's emptied in the middle of a poll isn't joined to the old one's torn line" {
+  var follower = follower_after("a v1 ")
+  with Disk = Rewriter { reads_left: each(0..3), text: "b v2 2/2\n" } {
+    expect new_lines(edit follower) + new_lines(edit follower) == ["1 b v2 2/2"]
+  }
 }
