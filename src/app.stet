@@ -1,7 +1,7 @@
 // The running program's state, and what it does with files. It knows nothing about the screen.
 import file_details
 import io
-import ./arrival { Damage }
+import ./arrival { Arrival, Damage }
 import ./follower { Follower }
 import ./request
 import ./watch { Watch }
@@ -52,6 +52,13 @@ pub fn App.poll(edit self) {
 }
 
 fn record_line(edit watch: Watch, edit skipped: Skipped?, line_number: Size, line: [u8]) {
+  // A sound line adds its own piece, and any other line changes nothing in the watch.
+  claim every heard: Arrival {
+    if arrival.spells(line, heard) { watch.has_gained(old watch, heard) }
+  }
+
+  claim (any heard: Arrival { arrival.spells(line, heard) }) or identical(watch, old watch)
+
   parsed = arrival.parse(line) catch damage {
     skipped = Skipped { count: (skipped?.count else 0) + 1, line_number, damage }
     return

@@ -9,9 +9,12 @@ const byte_order_mark = "\u{feff}"
 // A piece's number, or how many pieces an edition has. Pieces are numbered from 1.
 pub type Piece = Int where it >= 1
 
+// A file's name, or an edition's tag.
+pub type Name = Text where is_word(it), is_printable(it)
+
 // One version of one file. The total is part of its identity, so that a line with a wrong total
 // can't make the real edition look complete.
-pub data Edition { file: Text, tag: Text, total: Piece }
+pub data Edition { file: Name, tag: Name, total: Piece }
 
 pub data Arrival { time: Moment, edition: Edition, piece: Piece } where piece <= edition.total
 
@@ -22,17 +25,36 @@ pub table Damage | message: Str {
   bad_piece      | "expected PIECE/TOTAL, with a piece from 1 to the total"
 }
 
+// Whether `line` has just the four fields of a sound line, and they say what `arrival` does.
+pub spec fn spells(line: [u8], arrival: Arrival) -> Bool {
+  mark = byte_order_mark.bytes
+  text = (if line.starts_with(mark) { line[mark.size..] } else { line }).trim()
+  is_utf8(line)
+    and not text.starts_with("#")
+    and text.word_list() is [stamp, file, tag, numbers]
+    and time.parse(stamp) == arrival.time
+    and file == arrival.edition.file
+    and tag == arrival.edition.tag
+    and numbers.cut('/') is (piece, some(total))
+    and piece.parse_digits(10) == arrival.piece
+    and total.parse_digits(10) == arrival.edition.total
+}
+
 // Returns none for a blank line or a comment.
 //
 // A name can't hold a space, so a torn line that runs into the next one has too many fields, and
 // isn't taken for a piece of some oddly named file.
 pub fn parse(line: [u8]) -> Arrival? {
+  // Every sound line gives its piece, and no other line gives any.
+  claim every arrival: Arrival { (succeeds and result == arrival) == spells(line, arrival) }
+
   decoded = line.utf8() else fail Damage.not_text
   text = decoded.trim_prefix(byte_order_mark).trim()
   if text.is_empty() or text.starts_with("#") { return none }
 
-  [stamp, file, tag, numbers] = text.words().list() else fail Damage.wrong_fields
-  if not is_printable(file) or not is_printable(tag) { fail Damage.not_text }
+  [stamp, file_word, tag_word, numbers] = text.words().list() else fail Damage.wrong_fields
+  file = parse_name(file_word) else fail Damage.not_text
+  tag = parse_name(tag_word) else fail Damage.not_text
   moment = time.parse(stamp) else fail Damage.bad_time
 
   (piece_digits, some(total_digits)) = numbers.cut('/') else fail Damage.bad_piece
@@ -45,10 +67,14 @@ pub fn parse(line: [u8]) -> Arrival? {
 
 fn parse_piece(digits: Str) -> Piece? { Piece.of(try digits.parse_digits(10)) }
 
-fn is_printable(word: Str) -> Bool {
-  for char in word.chars {
-    if char.is_unsafe_to_print() { return false }
-  }
+fn parse_name(word: Str) -> Name? {
+  claim every name: Name { (result == name) == (word == name) }
 
-  true
+  Name.of(word)
 }
+
+fn is_word(text: Str) -> Bool {
+  not text.is_empty() and text.bytes.all(byte => not byte.is_space())
+}
+
+fn is_printable(word: Str) -> Bool { word.chars.all(char => not char.is_unsafe_to_print()) }

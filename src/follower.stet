@@ -1,22 +1,20 @@
 // Follows a log that another program is writing, as `tail -F` does, from its first line.
 import io
-import streams { LineReader }
 import system
 
 // This much of what was read last is compared with the file after each read. The size alone
 // wouldn't show that a log had been emptied and had then grown past the same point.
 const tail_bytes = 256
 
-// `tail` is the bytes just before `at`.
-type Place { at: Int = 0, tail: List<u8> = [], lines: LineReader }
-
-fn Place.start() -> Place { Place { lines: LineReader.new(system.no_limit) } }
+// `tail` is the bytes just before `at`, and `unfinished` is those since the last newline.
+type Place { at: Int = 0, tail: List<u8> = [], unfinished: List<u8> = [], line_count: Size = 0 }
+  claim not @unfinished.has('\n')
 
 // The first of `files` is being read. The others have had the log's name since, and are held open
 // in case they're moved aside too.
 pub type Follower { files: List<io.File>, place: Place }
 
-pub fn Follower.new() -> Follower { Follower { files: [], place: Place.start() } }
+pub fn Follower.new() -> Follower { Follower { files: [], place: Place {} } }
 
 // Reads the next chunk of the log, and passes each line that it finishes to `handle`, with its
 // number. Returns false if there was nothing more to read.
@@ -34,7 +32,7 @@ pub fn Follower.read_chunk(edit self, path: Path, handle: fn(Size, [u8])) -> Boo
   if not is_replaced { return false }
 
   _ = @files.remove(0)
-  @place = Place.start()
+  @place = Place {}
   true
 }
 
@@ -69,7 +67,7 @@ fn Place.advance(edit self, file: io.File, handle: fn(Size, [u8])) -> Bool {
   // This comes after the read, or the log could be emptied between the two, and the start of one
   // line would be joined to the end of another.
   if file.read_exact(@at - @tail.size, @tail.size) != @tail {
-    self = Place.start()
+    self = Place {}
     return true
   }
 
@@ -77,10 +75,34 @@ fn Place.advance(edit self, file: io.File, handle: fn(Size, [u8])) -> Bool {
   @at += chunk.size
   @tail = copy (@tail + chunk.last_items(tail_bytes)).last_items(tail_bytes)
 
-  // The reader holds back a line with no newline yet, since "17/24" may be going to say "17/240".
-  while @lines.next_from_buffer(edit chunk, false) catch _ { panic("lines have no limit") } {
-    handle(@lines.number, @lines.line())
+  if finish_lines(edit @unfinished, chunk) is some(lines) {
+    for line in lines.split('\n') {
+      @line_count += 1
+      handle(@line_count, line.strip_suffix("\r") else line)
+    }
   }
 
   true
+}
+
+// Returns the lines that `chunk` finishes, without the last newline. What follows that is held
+// back, since "17/24" may be going to say "17/240".
+fn finish_lines(edit unfinished: List<u8>, chunk: [u8]) -> List<u8>? {
+  proved require not unfinished.has('\n')
+
+  // Wherever the chunks are cut, every line comes out whole, once its newline has come.
+  claim (old unfinished + chunk).parts('\n')
+    == if result is some(lines) { lines.parts('\n') + [unfinished] } else { [unfinished] }
+
+  end = chunk.find_last('\n') else {
+    unfinished.extend(chunk)
+    proof parts_one(unfinished, '\n')
+    return none
+  }
+
+  lines = unfinished + chunk[..end]
+  prove unfinished + chunk == lines + ['\n'] + chunk[end + 1..]
+  unfinished = chunk[end + 1..]
+  proof parts_join(lines, '\n', unfinished)
+  lines
 }

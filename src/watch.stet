@@ -38,6 +38,17 @@ pub spec fn Watch.has_seen_repeat(self) -> Bool {
   any _, transfer in @transfers { transfer.repeats > 0 }
 }
 
+// The piece has been added to its own edition, and nothing else was gained or lost.
+pub spec fn Watch.has_gained(self, earlier: Watch, arrival: Arrival) -> Bool {
+  every edition: Edition {
+    every piece: Int {
+      @has_piece(edition, piece)
+        == (earlier.has_piece(edition, piece)
+          or (edition == arrival.edition and piece == arrival.piece))
+    }
+  }
+}
+
 pub fn Watch.new() -> Watch {
   claim result.transfers.is_empty()
 
@@ -45,15 +56,7 @@ pub fn Watch.new() -> Watch {
 }
 
 pub fn Watch.record(edit self, arrival: Arrival) {
-  // The piece is added to its own edition, and nothing else is gained or lost.
-  claim every edition: Edition {
-    every piece: Int {
-      @has_piece(edition, piece)
-        == ((old self).has_piece(edition, piece)
-          or (edition == arrival.edition and piece == arrival.piece))
-    }
-  }
-
+  claim @has_gained(old self, arrival)
   claim every edition: Edition {
     @transfers.has(edition) == ((old @transfers).has(edition) or edition == arrival.edition)
   }
