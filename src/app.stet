@@ -1,7 +1,7 @@
 // The running program's state, and what it does with files. It knows nothing about the screen.
 import file_details
 import io
-import ./arrival { Arrival, Damage }
+import ./arrival { Arrival, Damage, Edition }
 import ./follower { Follower }
 import ./request
 import ./watch { Watch }
@@ -69,6 +69,17 @@ fn record_line(edit watch: Watch, edit skipped: Skipped?, line_number: Size, lin
 
 // Saves the resend request over any earlier one, and returns its summary.
 pub fn App.save_request(edit self, now: Moment) -> Text {
+  claim if succeeds { io.save(@request_file) returned _ }
+
+  // The text that's saved asks for exactly what's missing, once the log has been read to its end.
+  claim every io.save(_, saved, _) returned _ {
+    @reading is :up_to_date and every edition: Edition {
+      every piece: Int {
+        request.text_asks_for(saved, edition, piece) == @watch.is_missing(edition, piece)
+      }
+    }
+  }
+
   // A request that was made from part of the log could ask for pieces that have arrived.
   @poll()
   if @reading is not :up_to_date { fail Refusal.log_is_unread }

@@ -1,6 +1,8 @@
 // The resend request, which has a line of ranges for each unfinished edition:
 //
 //     gcc-13.tar.xz 9f3c2a 3,17-25,200/240
+part proofs/request
+
 import ./arrival { Edition }
 import ./holes { Hole }
 import ./watch { Watch }
@@ -17,10 +19,7 @@ pub fn items(watch: Watch) -> List<Item> {
   // It asks for every piece that's missing from an edition that was heard, and for nothing else.
   claim every edition: Edition {
     every piece: Int {
-      asks_for(result, edition, piece)
-        == (watch.transfers.has(edition)
-          and 1 <= piece <= edition.total
-          and not watch.has_piece(edition, piece))
+      asks_for(result, edition, piece) == watch.is_missing(edition, piece)
     }
   }
 
@@ -31,6 +30,8 @@ pub fn items(watch: Watch) -> List<Item> {
 
 // Says how much is asked for, as in "12 pieces of 2 files".
 pub fn summary(items: [Item]) -> Text {
+  claim not result.bytes.has('\n')
+
   // The totals come from the log, so their sum may not fit in an Int.
   var pieces = i128(0)
   for item in items {
@@ -40,16 +41,123 @@ pub fn summary(items: [Item]) -> Text {
   "{pieces} {if pieces == 1 { "piece" } else { "pieces" }} of {items.size.with_noun("file", "files")}"
 }
 
+// Whether a sender that reads this request will send this piece.
+pub spec fn text_asks_for(request: [u8], edition: Edition, piece: Int) -> Bool {
+  any line in request.parts('\n') { line_asks_for(line, edition, piece) }
+}
+
+spec fn line_asks_for(line: [u8], edition: Edition, piece: Int) -> Bool {
+  not line.starts_with("#")
+    and line.word_list() is [file, tag, numbers]
+    and file == edition.file
+    and tag == edition.tag
+    and numbers.cut('/') is (ranges, some(total))
+    and total.parse_digits(10) == edition.total
+    and ranges_cover(ranges, piece)
+}
+
+spec fn ranges_cover(ranges: [u8], piece: Int) -> Bool {
+  any range in ranges.parts(',') { range_covers(range, piece) }
+}
+
+spec fn range_covers(range: [u8], piece: Int) -> Bool {
+  (from, to) = range.cut('-')
+  from.parse_digits(10) is some(first)
+    and (to else from).parse_digits(10) is some(last)
+    and first <= piece <= last
+}
+
 // The last line shows whoever receives the request that none of it was cut off.
 pub fn text(items: [Item], now: Moment) -> Text {
-  var lines = "# resend request, {now}\n"
-  for item in items {
-    ranges = item.holes.map(hole => "{hole}").join(",")
-
-    // A name such as #notes# is indented, or its line would be a comment.
-    if item.edition.file.starts_with("#") { lines.add(" ") }
-    lines.add("{item.edition.file} {item.edition.tag} {ranges}/{item.edition.total}\n")
+  claim every edition: Edition {
+    every piece: Int {
+      text_asks_for(result, edition, piece) == asks_for(items, edition, piece)
+    }
   }
 
-  lines + "# end, {summary(items)}\n"
+  var lines = "# resend request, {now}"
+  proof parts_one(lines, '\n')
+  for done, item in items {
+    invariant every edition: Edition {
+      every piece: Int {
+        text_asks_for(lines, edition, piece) == asks_for(items[..done], edition, piece)
+      }
+    }
+
+    add_line(edit lines, item_line(item))
+  }
+
+  add_line(edit lines, "# end, {summary(items)}")
+  add_line(edit lines, "")
+  lines
+}
+
+fn add_line(edit lines: Text, line: Str) {
+  proved require not line.bytes.has('\n')
+  claim every edition: Edition {
+    every piece: Int {
+      text_asks_for(lines, edition, piece)
+        == (text_asks_for(old lines, edition, piece) or line_asks_for(line, edition, piece))
+    }
+  }
+
+  proof parts_join(lines, '\n', line)
+  lines.push('\n')
+  lines.add(line)
+}
+
+fn item_line(item: Item) -> Text {
+  claim not result.bytes.has('\n')
+  claim every edition: Edition {
+    every piece: Int {
+      line_asks_for(result, edition, piece)
+        == (item.edition == edition and any hole in item.holes { hole.first <= piece <= hole.last })
+    }
+  }
+
+  Edition { file, tag, total } = item.edition
+
+  // A name such as #notes# is indented, or its line would be a comment.
+  indent = if file.starts_with("#") { " " } else { "" }
+  ranges = ranges_text(item.holes)
+  numbers = "{ranges}/{total}"
+  proof number_reads_back(total, 0)
+  proof cut_join(ranges, '/', decimal(total))
+  proof three_words(indent, file, tag, numbers)
+  "{indent}{file} {tag} {numbers}"
+}
+
+fn ranges_text(holes: [Hole]) -> Text {
+  claim every byte in result.bytes { byte is '0'..='9' | '-' | ',' }
+  claim every piece: Int {
+    ranges_cover(result, piece) == any hole in holes { hole.first <= piece <= hole.last }
+  }
+
+  var ranges = ""
+  for done, hole in holes {
+    invariant every byte in ranges.bytes { byte is '0'..='9' | '-' | ',' }
+    invariant every piece: Int {
+      ranges_cover(ranges, piece)
+        == any earlier in holes[..done] { earlier.first <= piece <= earlier.last }
+    }
+
+    range = range_text(hole)
+    proof parts_join(ranges, ',', range)
+    if not ranges.is_empty() { ranges.push(',') }
+    ranges.add(range)
+  }
+
+  ranges
+}
+
+fn range_text(hole: Hole) -> Text {
+  claim every byte in result.bytes { byte is '0'..='9' | '-' }
+  claim every piece: Int {
+    range_covers(result, piece) == (hole.first <= piece <= hole.last)
+  }
+
+  proof number_reads_back(hole.first, 0)
+  proof number_reads_back(hole.last, 0)
+  proof cut_join(decimal(hole.first), '-', decimal(hole.last))
+  "{hole}"
 }

@@ -29,6 +29,10 @@ pub spec fn Watch.has_piece(self, edition: Edition, piece: Int) -> Bool {
     and not transfer.holes.lacks(piece)
 }
 
+pub spec fn Watch.is_missing(self, edition: Edition, piece: Int) -> Bool {
+  @transfers.has(edition) and 1 <= piece <= edition.total and not @has_piece(edition, piece)
+}
+
 // How many pieces the screen counts for an edition.
 pub spec fn Watch.progress(self, edition: Edition) -> Int {
   if @transfers.get(edition) is some(transfer) { edition.total - transfer.holes.missing } else { 0 }
