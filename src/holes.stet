@@ -87,12 +87,25 @@ pub fn Holes.first_from(self, piece: Int) -> Hole? {
     run.key < piece or (result is some(hole) and hole.last <= run.key)
   }
 
+  claim if result is some(hole) {
+    hole.first <= hole.last <= @total and every inside in hole.first..=hole.last { @lacks(inside) }
+  }
+
+  claim every other: Int {
+    if piece <= other and @lacks(other) { result is some(hole) and hole.first <= other }
+  }
+
   var later = @runs.iter().at_least(piece)
   run = try later.next()
   Hole { first: run.value, last: run.key }
 }
 
 pub fn Holes.last_missing_up_to(self, piece: Int) -> Piece? {
+  claim if result is some(last) { last <= piece and @lacks(last) }
+  claim every other: Int {
+    if other <= piece and @lacks(other) { result is some(last) and other <= last }
+  }
+
   if @first_from(piece) is some(hole) and hole.first <= piece { return piece }
   var earlier = @runs.iter().less_than(piece).descending()
   (try earlier.next()).key
