@@ -1,7 +1,7 @@
 // Puts the editions' rhythms together, to say when each will next go by.
 import ./arrival { Edition }
 import ./rhythm { Lap, Pace, Rhythm }
-import ./timetable { Timetable }
+import ./timetable { Timetable, fits }
 import ./watch { Watch }
 
 // An edition that has been silent for this many laps has probably left the loop.
@@ -25,19 +25,49 @@ pub type Forecast {
   pub readonly watch: read Watch,
   pub readonly now: Moment,
   pub readonly lap: Lap? = none,
-  pace: Pace? = none,
+  pub readonly pace: Pace? = none,
   // The loop was known, but nothing at all has been heard for several laps.
   pub readonly is_link_silent: Bool = false,
 }
   claim if @lap is not none { @watch.has_seen_repeat() }
 
+// Whether an edition is still being sent, going by this lap.
+pub spec fn is_live(watch: Watch, edition: Edition, rhythm: Rhythm, lap: Lap, now: Moment) -> Bool {
+  not watch.is_replaced(edition, rhythm) and -2s <= now - rhythm.latest.time <= lap * 3
+}
+
+// Whether the edition at `index` has been seen to go round, and is still being sent.
+pub spec fn is_looping(watch: Watch, index: Int, now: Moment) -> Bool {
+  watch.transfers.entry_list().get(index) is some(entry)
+    and entry.value.rhythm.lap() is some(lap)
+    and is_live(watch, entry.key, entry.value.rhythm, lap, now)
+}
+
 // The loop is timed by its largest live edition, which is the least likely to be lost whole, or to
 // be sent more than once in a lap.
 pub fn Forecast.new(watch: Watch, now: Moment) -> Forecast {
   claim identical(result.watch, watch)
+  claim result.now == now
+
+  // The loop is known as soon as any edition is looping, and has such an edition's lap and pace.
+  claim every index in 0..watch.transfers.size {
+    if is_looping(watch, index, now) { result.lap is not none }
+  }
+
+  claim if result.lap is not none {
+    any index in 0..watch.transfers.size {
+      rhythm = watch.transfers.value_at(index).rhythm
+      is_looping(watch, index, now) and result.lap == rhythm.lap() and result.pace == rhythm.pace()
+    }
+  }
 
   var forecast = Forecast { watch, now }, largest = 0, longest_lap = 0s
   for edition, transfer in watch.transfers {
+    invariant (largest > 0) == (forecast.lap is not none)
+    invariant every index in 0..watch.transfers.size {
+      largest > 0 or _rest.has(watch.transfers.key_at(index)) or not is_looping(watch, index, now)
+    }
+
     lap = transfer.rhythm.lap() else continue
     longest_lap = max(longest_lap, lap)
     if edition.total > largest and doubt_about(watch, edition, transfer.rhythm, lap, now) is none {
@@ -61,10 +91,28 @@ fn doubt_about(watch: Watch, edition: Edition, rhythm: Rhythm, lap: Lap?, now: M
   none
 }
 
+// The pace and the lap that an edition's countdowns go by, or none if it shouldn't have any.
+pub spec fn Forecast.timing(self, index: Int) -> (Pace, Lap)? {
+  entry = try @watch.transfers.entry_list().get(index)
+  rhythm = entry.value.rhythm
+  pace = try (rhythm.pace() else @pace)
+  own_lap = try (rhythm.lap() else @lap)
+  lap = min(own_lap, @lap else own_lap)
+  is_due = is_live(@watch, entry.key, rhythm, lap, @now) and fits(entry.key.total, pace, lap)
+  if is_due { (pace, lap) } else { none }
+}
+
 // `index` is a position in the watch's transfers.
 pub fn Forecast.outlook(self, index: Size) -> Outlook {
   require index < @watch.transfers.size
   claim if result is :expected(_) { @watch.has_seen_repeat() }
+
+  // Every live edition that fits the lap has a countdown, which runs from its own latest piece.
+  claim (result is :expected(_)) == (@timing(index) is not none)
+  claim if result is :expected(timetable) and @timing(index) is some((pace, lap)) {
+    entry = @watch.transfers.entry_list()[index]
+    timetable == Timetable.of(entry.key.total, pace, lap, entry.value.rhythm.latest, @now)
+  }
 
   edition = @watch.transfers.key_at(index)
   rhythm = @watch.transfers.value_at(index).rhythm
@@ -88,9 +136,30 @@ pub data Turn { index: Size, wait: Duration? }
 // Returns the editions that are in the loop, in the order that they'll next be sent.
 pub fn Forecast.order(self) -> List<Turn> {
   claim if not result.is_empty() { @watch.has_seen_repeat() }
+  claim every index in 0..@watch.transfers.size {
+    if @timing(index) is not none {
+      any turn in result { turn.index == index }
+    }
+  }
+
+  claim every turn in result {
+    turn.index < @watch.transfers.size
+      and @outlook(turn.index) is :expected(timetable)
+      and turn.wait == if timetable.is_on_air() { none } else { some(timetable.wait_for(1)) }
+  }
+
+  claim every i in 1..result.size {
+    if result[i - 1].wait is some(earlier) { result[i].wait is some(later) and earlier <= later }
+  }
 
   var turns = List<Turn>()
   for index in 0..@watch.transfers.size {
+    invariant every earlier in 0..index {
+      if @timing(earlier) is not none {
+        any turn in turns { turn.index == earlier }
+      }
+    }
+
     if @outlook(index) is :expected(timetable) {
       turns.push(Turn {
         index,

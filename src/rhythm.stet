@@ -58,9 +58,32 @@ pub type Rhythm {
   earlier_pace: Pace? = none,
   stopwatch: Stopwatch,
 }
+  claim @earliest == @latest or (@earliest.piece < @latest.piece and @earliest.time <= @latest.time)
+
+  // Until there's a lap, no gap is disbelieved.
+  claim if @stopwatch.lap is none {
+    @stopwatch.trusted_from <= @latest.time
+      and every _, mark in @stopwatch.marks { @stopwatch.trusted_from <= mark.time }
+  }
+
+// When this piece went by, if it's one of those that laps are timed at.
+pub spec fn Rhythm.timed_at(self, piece: Piece) -> Moment? {
+  mark = try @stopwatch.marks.get(stretch_of(piece, @total))
+  if mark.piece == piece { mark.time } else { none }
+}
+
+// Whether `seen` is plainly the sender moving on, and neither a copy nor a late piece.
+pub spec fn Rhythm.is_next(self, seen: Sighting) -> Bool {
+  wait = if seen.piece > @latest.piece { 0s } else { 10s }
+  seen.piece != @previous.piece and seen.time - @latest.time >= wait
+}
 
 pub fn Rhythm.new(total: Piece, first: Sighting) -> Rhythm {
   claim result.lap() is none
+  claim result.latest == first and result.previous == first
+  claim every piece: Piece {
+    result.timed_at(piece) == if piece == first.piece { some(first.time) } else { none }
+  }
 
   stopwatch = Stopwatch {
     marks: Map.of_pairs([(stretch_of(first.piece, total), first)]),
@@ -84,6 +107,32 @@ pub fn Rhythm.pace(self) -> Pace? {
 // `is_repeat` says whether this piece had arrived before.
 pub fn Rhythm.hear(edit self, seen: Sighting, is_repeat: Bool) {
   claim if not is_repeat { @lap() == (old self).lap() }
+  claim @previous == seen
+    and (@latest == seen or (@latest == old @latest and not (old self).is_next(seen)))
+
+  // A lap is never made up. It's the time between two real sightings of one piece.
+  spec last_time = (old self).timed_at(seen.piece)
+  claim @lap() == (old self).lap()
+    or (last_time is some(time) and @lap() is some(lap) and lap == seen.time - time)
+  claim every piece: Piece {
+    if @timed_at(piece) is some(time) {
+      (old self).timed_at(piece) == time or (piece == seen.piece and time == seen.time)
+    }
+  }
+
+  // A second piece gives the first pace, and after that, a timed piece's return gives the first
+  // lap.
+  claim if (old self).is_next(seen) and (old self).lap() is none {
+    if (old self).pace() is none {
+      if seen.piece > old @latest.piece {
+        @pace() is some(pace)
+          and pace.pieces == seen.piece - old @latest.piece
+          and pace.time == seen.time - old @latest.time
+      }
+    } else if is_repeat and last_time is some(time) and time < seen.time {
+      @lap() is not none
+    }
+  }
 
   // Some senders say each piece twice.
   is_echo = seen.piece == @previous.piece and seen.turn == @previous.turn + 1

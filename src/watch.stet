@@ -74,6 +74,11 @@ pub fn Watch.record(edit self, arrival: Arrival) {
 
   claim @has_seen_repeat() == ((old self).has_seen_repeat() or not is_new)
 
+  // The edition's rhythm is told of this very piece, at the log's time for it.
+  claim @transfers.get(arrival.edition) is some(transfer)
+    and transfer.rhythm.previous.piece == arrival.piece
+    and transfer.rhythm.previous.time == arrival.time
+
   @turns += 1
   @last_heard = arrival.time
   seen = Sighting { piece: arrival.piece, time: arrival.time, turn: @turns }
