@@ -75,6 +75,14 @@ fn draw_map(edit frame: Frame, holes: Holes, chosen: Hole?, timetable: Timetable
 }
 
 fn tally(holes: Holes, repeats: Size) -> Text {
+  claim result.starts_with(
+    if holes.is_complete() {
+      "Every piece is here"
+    } else {
+      decimal_with_commas(holes.missing) + " missing"
+    }
+  )
+
   state = if holes.is_complete() {
     "Every piece is here"
   } else {

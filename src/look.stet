@@ -10,13 +10,31 @@ pub const bad = Style { color: :red, bold: true }
 pub const chosen = Style { color: :magenta, bold: true }
 pub const live = Style { color: :cyan, bold: true }
 
+spec fn is_clock_for(text: [u8], seconds: Int) -> Bool {
+  minutes = seconds / 60
+  head = if minutes < 60 {
+    signed_decimal(minutes)
+  } else {
+    decimal(minutes / 60) + ":" + zero_padded(minutes % 60, 2)
+  }
+
+  text == head + ":" + zero_padded(seconds % 60, 2)
+}
+
 // Rounds up, so that it reads "now" only once the time has come.
 pub fn countdown(wait: Duration) -> Text {
+  claim every seconds: u32 {
+    if 1s * seconds < wait <= 1s * seconds + 1s { is_clock_for(result, seconds + 1) }
+  }
+
+  claim if wait > 0s { result.bytes.first() is some('0'..='9') } else { result == "now" }
+
   if wait > 0s { clock(wait.round_up(1s)) } else { "now" }
 }
 
 pub fn clock(time: Duration) -> Text {
   require time >= 0s
+  claim is_clock_for(result, time.seconds())
 
   seconds = time.seconds()
   tail = (seconds % 60).zero_pad(2)

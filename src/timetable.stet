@@ -32,6 +32,18 @@ pub spec fn Timetable.wait_for(self, piece: Int) -> Duration {
   as_wait(next - @phase.micros() - @lag.micros())
 }
 
+pub spec fn Timetable.is_shortest_wait(self, holes: Holes, wait: Duration) -> Bool {
+  (any piece: Int { holes.lacks(piece) and @wait_for(piece) == wait }) and every piece: Int {
+    if holes.lacks(piece) { wait <= @wait_for(piece) }
+  }
+}
+
+pub spec fn Timetable.is_longest_wait(self, holes: Holes, wait: Duration) -> Bool {
+  (any piece: Int { holes.lacks(piece) and @wait_for(piece) == wait }) and every piece: Int {
+    if holes.lacks(piece) { @wait_for(piece) <= wait }
+  }
+}
+
 // No Duration is longer than 2^60 microseconds.
 spec fn as_wait(micros: Int) -> Duration { 1us * min(max(micros, 0), 1 << 60) }
 

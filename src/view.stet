@@ -8,6 +8,7 @@ import ./detail
 import ./forecast { Forecast }
 import ./hole_map
 import ./look
+import ./watch { Watch, complete_means_every_piece }
 
 const poll_interval = 200ms
 
@@ -46,10 +47,18 @@ table Column | title: Str    | width: ui.Length | align: ui.Align | shown_from: 
 
 // This runs again after every key or timer, so the state changes only inside handlers.
 pub fn show(edit state: App, edit cursor: Cursor, now: Moment) {
+  claim never uses look.countdown except [draw]
+
   if ui.every("poll", if state.reading is :behind { 1ms } else { poll_interval }) { state.poll() }
   if ui.is_pressed(:char('s')) { cursor.notice = save(edit state, now) }
   if ui.is_pressed(:escape) { cursor = Cursor { file: cursor.file } }
   if ui.is_pressed(:char('q')) { ui.quit() }
+  draw(state, edit cursor, now)
+}
+
+fn draw(state: App, edit cursor: Cursor, now: Moment) {
+  // No part of the screen writes a countdown until some piece has arrived twice.
+  claim before look.countdown(_) { state.watch.has_seen_repeat() }
 
   forecast = Forecast.new(state.watch, now)
   header(forecast)
@@ -92,16 +101,28 @@ fn save(edit state: App, now: Moment) -> Run {
 }
 
 fn header(forecast: Forecast) {
-  transfers = forecast.watch.transfers
-  complete = transfers.count((_, transfer) => transfer.holes.is_complete())
   ui.row(gap: 3, () => {
     ui.label("One Way Transfer Watch", style: look.strong, width: :fill)
     if forecast.watch.last_heard is some(time) and forecast.now - time >= 2s {
       ui.label("last piece {look.clock(forecast.now - time)} ago", style: look.muted)
     }
 
-    ui.label("{complete} of {transfers.size} complete")
+    ui.label(complete_count_text(forecast.watch))
   })
+}
+
+fn complete_count_text(watch: Watch) -> Text {
+  spec whole = watch.transfers.entry_list().count(entry => watch.has_every_piece(entry.key))
+  claim result == decimal(whole) + " of " + decimal(watch.transfers.size) + " complete"
+
+  prove every entry in watch.transfers.entry_list() {
+    entry.value.holes.is_complete() == watch.has_every_piece(entry.key)
+  } by {
+    complete_means_every_piece(watch, entry.key)
+  }
+
+  complete = watch.transfers.count((_, transfer) => transfer.holes.is_complete())
+  "{complete} of {watch.transfers.size} complete"
 }
 
 fn loop_order(forecast: Forecast) {
@@ -152,7 +173,7 @@ fn file_cell(forecast: Forecast, row: Size, column: Column, is_selected: Bool) {
   (text, style) = match column {
     :file => ("{if is_selected { "▸" } else { " " }} {edition.file}", look.plain)
     :edition => (edition.tag, look.muted)
-    :pieces => ("{holes.total - holes.missing}/{holes.total}", look.plain)
+    :pieces => (pieces_text(forecast.watch, row), look.plain)
     :map =>
       return ui.canvas(height: :fixed(1), (edit frame) => hole_map.draw_strip(edit frame, holes))
     :next_hole => (next_hole_text(forecast, row), look.plain)
@@ -162,13 +183,49 @@ fn file_cell(forecast: Forecast, row: Size, column: Column, is_selected: Bool) {
   ui.label(text, style: style, align: column.align)
 }
 
+fn pieces_text(watch: Watch, row: Size) -> Text {
+  require row < watch.transfers.size
+
+  spec edition = watch.transfers.key_at(row)
+  claim result == signed_decimal(watch.progress(edition)) + "/" + decimal(edition.total)
+
+  holes = watch.transfers.value_at(row).holes
+  "{holes.total - holes.missing}/{holes.total}"
+}
+
 fn next_hole_text(forecast: Forecast, row: Size) -> Text {
+  require row < forecast.watch.transfers.size
+
+  // It counts down to the missing piece that comes soonest.
+  spec holes = forecast.watch.transfers.value_at(row).holes
+  claim if forecast.outlook(row) is :expected(timetable) and not holes.is_complete() {
+    any wait: Duration {
+      timetable.is_shortest_wait(holes, wait) and result == look.countdown(wait)
+    }
+  } else {
+    result == ""
+  }
+
   :expected(timetable) = forecast.outlook(row) else return ""
   hole = timetable.next_hole(forecast.watch.transfers.value_at(row).holes) else return ""
   look.countdown(timetable.until_hole(hole))
 }
 
 fn completion_text(forecast: Forecast, row: Size) -> (Text, Style) {
+  require row < forecast.watch.transfers.size
+
+  spec is_whole = forecast.watch.has_every_piece(forecast.watch.transfers.key_at(row))
+  claim (result.0 == "✓ complete") == is_whole
+
+  // It counts down to the missing piece that comes last.
+  claim if forecast.outlook(row) is :expected(timetable) and not is_whole {
+    any wait: Duration {
+      timetable.is_longest_wait(forecast.watch.transfers.value_at(row).holes, wait)
+        and result.0 == look.countdown(wait)
+    }
+  }
+
+  proof complete_means_every_piece(forecast.watch, forecast.watch.transfers.key_at(row))
   holes = forecast.watch.transfers.value_at(row).holes
   if holes.is_complete() { return ("✓ complete", look.good) }
   match forecast.outlook(row) {

@@ -10,6 +10,7 @@ pub type Transfer {
   pub readonly repeats: Size = 0,
 }
   claim if @rhythm.lap() is not none { @repeats > 0 }
+  claim @rhythm.latest.piece <= @holes.total
 
 pub type Watch {
   // In the order that they were first heard.
@@ -27,6 +28,10 @@ pub spec fn Watch.has_piece(self, edition: Edition, piece: Int) -> Bool {
   @transfers.get(edition) is some(transfer)
     and 1 <= piece <= edition.total
     and not transfer.holes.lacks(piece)
+}
+
+pub spec fn Watch.has_every_piece(self, edition: Edition) -> Bool {
+  every piece in 1..=edition.total { @has_piece(edition, piece) }
 }
 
 pub spec fn Watch.is_missing(self, edition: Edition, piece: Int) -> Bool {
@@ -102,6 +107,5 @@ pub fn Watch.is_replaced(self, edition: Edition, rhythm: Rhythm) -> Bool {
 pub proof fn complete_means_every_piece(watch: Watch, edition: Edition) {
   require watch.transfers.has(edition)
 
-  claim watch.transfers[edition].holes.is_complete()
-    == every piece in 1..=edition.total { watch.has_piece(edition, piece) }
+  claim watch.transfers[edition].holes.is_complete() == watch.has_every_piece(edition)
 }
