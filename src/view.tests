@@ -1,5 +1,6 @@
 // A Session runs the view with no terminal.
 import io
+import random
 import system { FakeDisk }
 import ./logs { log_of, start }
 
@@ -264,4 +265,138 @@ test "a half-written line isn't a piece" {
   append("0\n")
   desk.wait(1s)
   expect desk.screen().contains("0 of 1 complete") and desk.screen().contains("a v1 1/10")
+}
+
+// Returns the list's rows without their maps, as in "b v1 4/7 0:04 0:08".
+fn Desk.listed_files(edit self) -> List<Text> {
+  lines = @screen().lines()
+  end = lines.find_where(line => line.starts_with("╰")) else panic("the list has no border")
+  lines[4..end].map(line => {
+    words = line.replace("│", " ").replace("▸", " ")
+    words.words().filter(word => not ["▇", "▄", "·"].any(mark => word.starts_with(mark))).join(" ")
+  })
+}
+
+// Three of these differ in just one way from the first.
+const editions = [("a v1", 3), ("a v2", 3), ("b v1", 3), ("a v1", 2), ("c v1", 1), ("d v1", 12)]
+
+type Length = Int where 1 <= it <= 30
+
+test "after each line of any log, the screen agrees with a plain set of pieces" (
+  length: Length,
+  seed: u32,
+) {
+  var rng = random.new(seed), desk = Desk.new(), arrived = Map<(Text, Int), Set<Int>>()
+
+  // Each piece is in here three times, so the first repeat can come early or late.
+  var once = editions.flat_map(((name, total)) => List.filled_by(total, i => (name, total, i + 1)))
+  rng.shuffle(edit once)
+  var log = once + once + once
+  rng.shuffle(edit log[rng.below(once.size + 1)..])
+
+  var has_repeat = false
+  for (name, total, piece) in log[..length] {
+    desk.wait(1s * rng.below(12))
+    desk.receive(["{name} {piece}/{total}"])
+    if not arrived.get_or_insert((name, total), Set()).add(piece) { has_repeat = true }
+    expect_progress(edit desk, arrived)
+    expect has_repeat or not has_countdown(desk.screen().lines()[1..].join("\n"))
+    if rng.below(4) == 0 { _ = desk.press(down) }
+  }
+}
+
+fn expect_progress(edit desk: Desk, arrived: Map<(Text, Int), Set<Int>>) {
+  (screen, rows) = (desk.screen(), desk.listed_files())
+  complete = arrived.count(((_, total), pieces) => pieces.size == total)
+  expect screen.lines()[0].ends_with(" {complete} of {arrived.size} complete")
+  expect rows.size == arrived.size
+
+  for index, row in rows {
+    ((name, total), count) = (arrived.key_at(index), arrived.value_at(index).size)
+    expect row.starts_with("{name} {count}/{total} ")
+    expect row.contains("complete") == (count == total)
+    if index == desk.cursor.file {
+      expect screen.contains(
+        if count == total { "│Every piece is here" } else { "│{total - count} missing" }
+      )
+    }
+  }
+}
+
+type Total = Int where 4 <= it <= 12
+type Totals = List<Total> where 1 <= it.size <= 4
+type Seconds = Int where 1 <= it <= 20
+
+fn clock_of(seconds: Int) -> Text { "{seconds / 60}:{(seconds % 60).zero_pad(2)}" }
+
+test "on a steady link, each countdown on the screen is the sender's own time" (
+  totals: Totals,
+  pace: Seconds,
+  seed: u32,
+) {
+  var rng = random.new(seed), arrived = Set<(Int, Int)>()
+  playlist = List
+    .filled_by(totals.size, file => file)
+    .flat_map(file => List.filled_by(totals[file], i => (Int(file), i + 1)))
+
+  // It stops somewhere in the third lap. Pieces 2 and 3 always get through, or nothing could be
+  // promised.
+  last_slot = playlist.size * 2 + rng.below(playlist.size)
+  for slot in 0..=last_slot {
+    (file, piece) = playlist[slot % playlist.size]
+    if piece is 2 | 3 or slot == last_slot or rng.below(4) == 0 {
+      append("{start + 1s * pace * (slot - last_slot)} f{file} v1 {piece}/{totals[file]}\n")
+      arrived.add((file, piece))
+    }
+  }
+
+  // A first piece within a second of its file's last may be a late copy, so it's only shown as due.
+  (last_file, last_piece) = playlist[last_slot % playlist.size]
+  may_be_copy = last_piece == 1 and io.read_text("log").contains("{start - 1s} f{last_file} ")
+  last_file_turn: Text = if may_be_copy { "now" } else { "on air" }
+
+  var desk = Desk.new()
+  for file, total in totals {
+    // Play one more lap, to see how long each missing piece takes to come.
+    var waits = Map<Int, Text>()
+    for ahead in 1..=playlist.size {
+      sent = playlist[(last_slot + ahead) % playlist.size]
+      if sent.0 == file and not arrived.has(sent) { waits[sent.1] = clock_of(pace * ahead) }
+      if sent == (file, 1) {
+        turn = if file == last_file { last_file_turn } else { clock_of(pace * ahead) }
+        expect desk.screen().lines()[1].contains("f{file} {turn}")
+      }
+    }
+
+    times = if waits.is_empty() {
+      "✓ complete"
+    } else {
+      "{waits.value_at(0)} {waits.value_at(waits.size - 1)}"
+    }
+
+    expect desk.listed_files()[file] == "f{file} v1 {total - waits.size}/{total} {times}"
+    expect desk.listed_holes() == holes_with(waits)
+    _ = desk.press(down)
+  }
+}
+
+// Gathers the missing pieces into runs, each with the wait for its first piece.
+fn holes_with(waits: Map<Int, Text>) -> Text {
+  var holes = List<Text>()
+  for first, wait in waits {
+    if waits.has(first - 1) { continue }
+    var last = first
+    while waits.has(last + 1) { last += 1 }
+    holes.push(if first == last { "{first} {wait}" } else { "{first}-{last} {wait}" })
+  }
+
+  holes.join(", ")
+}
+
+test "no width cuts a count short so that it reads as another" {
+  append(log_of(["a v1 1/10"]))
+  var desk = Desk.new((each(0..=80), 16))
+  for word in desk.screen().replace("│", " ").words() {
+    expect not word.starts_with("1/") or word == "1/10" or word.ends_with("…")
+  }
 }
