@@ -89,6 +89,21 @@ test "a log that was emptied is read from its start, however far it has grown si
   expect new_lines(edit follower) == ["1 {line}"]
 }
 
+test "a file operation that fails neither loses a line nor repeats one" {
+  var follower = follower_after("a\nb"), lines = List<Text>()
+  append("log", "c\n")
+  io.rename("log", "log.1")
+  append("log", "d\n")
+
+  calls_before_failure = each(0..=40)
+  Fs.failing_calls = [calls_before_failure]
+  while follower.read_chunk("log", (_, line) => lines.push(line.utf8_lossy())) catch _ { true } {}
+  expect lines == ["bc", "d"]
+
+  // So no operation was left out.
+  if calls_before_failure == 40 { expect not Fs.failing_calls.is_empty() }
+}
+
 // Plays a receiver that empties the log and writes it again, after this many of the follower's
 // reads.
 type Rewriter { reads_left: Int, text: Text }
