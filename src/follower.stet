@@ -96,12 +96,10 @@ fn finish_lines(edit unfinished: List<u8>, chunk: [u8]) -> List<u8>? {
 
   end = chunk.find_last('\n') else {
     unfinished.extend(chunk)
-    proof parts_one(unfinished, '\n')
     return none
   }
 
   lines = unfinished + chunk[..end]
-  prove unfinished + chunk == lines + ['\n'] + chunk[end + 1..]
   unfinished = chunk[end + 1..]
   proof parts_join(lines, '\n', unfinished)
   lines

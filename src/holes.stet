@@ -120,7 +120,6 @@ pub fn Holes.coverage(self, first: Int, last: Int) -> Coverage {
 
   hole = @first_from(first) else return :whole
   if hole.first > last { return :whole }
-  prove @lacks(max(first, hole.first))
   if hole.first <= first and last <= hole.last { :absent } else { :partial }
 }
 

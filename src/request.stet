@@ -1,8 +1,6 @@
 // The resend request, which has a line of ranges for each unfinished edition:
 //
 //     gcc-13.tar.xz 9f3c2a 3,17-25,200/240
-part proofs/request
-
 import ./arrival { Edition }
 import ./holes { Hole }
 import ./watch { Watch }
@@ -101,7 +99,6 @@ fn add_line(edit lines: Text, line: Str) {
     }
   }
 
-  proof parts_join(lines, '\n', line)
   lines.push('\n')
   lines.add(line)
 }
@@ -121,7 +118,6 @@ fn item_line(item: Item) -> Text {
   indent = if file.starts_with("#") { " " } else { "" }
   ranges = ranges_text(item.holes)
   numbers = "{ranges}/{total}"
-  proof number_reads_back(total, 0)
   proof cut_join(ranges, '/', decimal(total))
   proof three_words(indent, file, tag, numbers)
   "{indent}{file} {tag} {numbers}"
@@ -134,13 +130,7 @@ fn ranges_text(holes: [Hole]) -> Text {
   }
 
   var ranges = ""
-  for done, hole in holes {
-    invariant every byte in ranges.bytes { byte is '0'..='9' | '-' | ',' }
-    invariant every piece: Int {
-      ranges_cover(ranges, piece)
-        == any earlier in holes[..done] { earlier.first <= piece <= earlier.last }
-    }
-
+  for hole in holes {
     range = range_text(hole)
     proof parts_join(ranges, ',', range)
     if not ranges.is_empty() { ranges.push(',') }
@@ -156,8 +146,14 @@ fn range_text(hole: Hole) -> Text {
     range_covers(result, piece) == (hole.first <= piece <= hole.last)
   }
 
-  proof number_reads_back(hole.first, 0)
-  proof number_reads_back(hole.last, 0)
-  proof cut_join(decimal(hole.first), '-', decimal(hole.last))
   "{hole}"
+}
+
+spec fn is_word(word: [u8]) -> Bool {
+  word.size > 0 and every byte in word { not byte.is_space() }
+}
+
+proof fn three_words(indent: [u8], a: [u8], b: [u8], c: [u8]) {
+  require indent == "" or indent == " ", is_word(a), is_word(b), is_word(c)
+  claim (indent + a + " " + b + " " + c).word_list() == [a, b, c]
 }

@@ -112,7 +112,6 @@ pub fn Timetable.until_hole(self, hole: Hole) -> Duration {
   claim every piece in hole.first..=hole.last { result <= @wait_for(piece) }
   claim any piece in hole.first..=hole.last { result == @wait_for(piece) }
 
-  proof pieces_come_in_turn(self)
   passed = @passed()
   @until_piece(if hole.first <= passed < hole.last { passed + 1 } else { hole.first })
 }
@@ -197,11 +196,6 @@ pub proof fn counts_down_to_next_sending(
   }
 
   position = since + exact_offset(latest.piece, total, span)
-  prove Timetable.of(total, pace, lap, latest, now) is some(timetable)
-    and timetable.span.micros() == span
-    and timetable.lap == lap
-    and timetable.lag.micros() == elapsed - since
-    and timetable.phase.micros() == position % lap.micros()
   next_turn(position, lap.micros(), exact_offset(piece, total, span), laps)
 }
 

@@ -8,7 +8,7 @@ import ./detail
 import ./forecast { Forecast }
 import ./hole_map
 import ./look
-import ./watch { Watch, complete_means_every_piece }
+import ./watch { Watch }
 
 const poll_interval = 200ms
 
@@ -117,8 +117,6 @@ fn complete_count_text(watch: Watch) -> Text {
 
   prove every entry in watch.transfers.entry_list() {
     entry.value.holes.is_complete() == watch.has_every_piece(entry.key)
-  } by {
-    complete_means_every_piece(watch, entry.key)
   }
 
   complete = watch.transfers.count((_, transfer) => transfer.holes.is_complete())
@@ -225,7 +223,6 @@ fn completion_text(forecast: Forecast, row: Size) -> (Text, Style) {
     }
   }
 
-  proof complete_means_every_piece(forecast.watch, forecast.watch.transfers.key_at(row))
   holes = forecast.watch.transfers.value_at(row).holes
   if holes.is_complete() { return ("✓ complete", look.good) }
   match forecast.outlook(row) {
