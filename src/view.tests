@@ -205,6 +205,14 @@ test "the holes are listed in the order that they'll come, without times until a
   expect desk.listed_holes() == "6 0:02, 2-3 0:08"
 }
 
+test "a hole that the sender is in the middle of is due now, and takes a lap to close" {
+  var desk = desk_after_repeat()
+  desk.receive(pass_of_a[1..] + pass_of_b[..3])
+  _ = desk.press(down)
+  expect desk.listed_holes() == "2-3 now, 6 0:03"
+  expect desk.listed_files()[1] == "b v1 4/7 now 0:09"
+}
+
 test "arrows and digits choose a hole, and Escape lets it go" {
   append(log_of(["a v1 2/10", "a v1 5/10", "a v1 7/10"]))
   var desk = Desk.new()
