@@ -3,7 +3,7 @@
 ## Open questions about the spec
 - **What does the receiver's log look like?** The spec doesn't say, so this program defines it: one line for each piece, as `TIME FILE EDITION PIECE/TOTAL`. A receiver that writes something else needs a change to src/arrival.stet alone.
 - **Does the receiver ever put a newline after a line that it didn't finish?** Lines have no checksum, so `1/12` that's cut to `1/1` and then ended can't be told from a sound line. It would get a row of its own, and leave the real edition alone. A torn line that runs into the next piece's line is skipped.
-- **What does the sender's side want in a resend request?** The spec only says that it's compact and exact. It's plain text, with a line of ranges for each unfinished edition.
+- **What does the sender's side want in a resend request?** The spec only says that it's compact and exact. It's plain text, with a line of ranges for each unfinished edition. Its reader mustn't trim a line before it looks for `#`, or it would drop a file such as `#notes#`.
 - **Should a request ask for an edition that a newer one has replaced?** The log can't show whether anyone still needs it, so the request includes it.
 - **Whose repeat allows a countdown?** Here it's the loop's: once one file has come round again, every file gets a countdown, even one that has been heard only once.
 - **Does the sender send each file's pieces in ascending order, at a fairly even pace?** The countdowns assume so, since a piece that has never arrived has no time of its own to go by. Progress and the request don't depend on it.

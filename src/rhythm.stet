@@ -120,8 +120,7 @@ pub fn Rhythm.hear(edit self, seen: Sighting, is_repeat: Bool) {
     }
   }
 
-  // A second piece gives the first pace, and after that, a timed piece's return gives the first
-  // lap.
+  // A second piece gives the first pace, and then a timed piece's return gives the first lap.
   claim if (old self).is_next(seen) and (old self).lap() is none {
     if (old self).pace() is none {
       if seen.piece > old @latest.piece {
