@@ -275,6 +275,14 @@ test "a half-written line isn't a piece" {
   expect desk.screen().contains("0 of 1 complete") and desk.screen().contains("a v1 1/10")
 }
 
+test "a line that a crash cut short, and a later write ended, doesn't complete its file" {
+  append("{start} a v1 1/1")
+  io.append_lines("log", log_of(["a v1 2/12"], 1))
+  var desk = Desk.new()
+  expect not desk.screen().contains("✓ complete")
+  expect not desk.screen().contains("Every piece is here")
+}
+
 // Returns the list's rows without their maps, as in "b v1 4/7 0:04 0:08".
 fn Desk.listed_files(edit self) -> List<Text> {
   lines = @screen().lines()
