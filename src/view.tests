@@ -2,7 +2,7 @@
 import io
 import random
 import system { FakeDisk }
-import ./logs { log_of, start }
+import ./logs { log_of, pieces_asked, start }
 
 with Fs, Disk, FileInfo, FileControl = FakeDisk.new()
 
@@ -415,4 +415,26 @@ test "no width cuts a count short so that it reads as another" {
   for word in desk.screen().replace("│", " ").words() {
     expect not word.starts_with("1/") or word == "1/10" or word.ends_with("…")
   }
+}
+
+// Returns the list's rows, the pieces that are requested, and the number that are called complete.
+fn outcome_of(log: Str) -> (List<Text>, List<Text>, Text) {
+  io.save("log", log)
+  var desk = Desk.new()
+  header = desk.press("s").lines()[0].words().map(word => copy word)
+  (desk.listed_files(), pieces_asked(io.read_text("request")), header[header.size - 4])
+}
+
+test "a line that's cut anywhere and then ended does no more harm than if it were lost" {
+  lap = ["a v1 1/120", "a v1 12/120", "a v1 120/120", "b v1 1/12", "b v1 2/12", "c v1 1/1"]
+  lines = log_of(lap[..] + lap[..], -12).lines().map(line => "{line}\n")
+  torn = each(0, 1, 2, 3, 6, 7, 9, 11)
+  (before, after) = (lines[..torn].join(""), lines[torn + 1..].join(""))
+  stump = lines[torn][..each(0..lines[torn].size - 1)]
+
+  (rows, asked, complete) = outcome_of("{before}{stump}\n{after}")
+  (true_rows, true_asked, true_complete) = outcome_of(before + after)
+  expect complete == true_complete
+  expect asked == true_asked
+  expect rows.filter(row => not row.ends_with(" cut short")) == true_rows
 }
