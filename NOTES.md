@@ -2,7 +2,7 @@
 
 ## Open questions about the spec
 - **What does the receiver's log look like?** The spec doesn't say, so this program defines it: one line for each piece, as `TIME FILE EDITION PIECE/TOTAL`. A receiver that writes something else needs a change to src/arrival.stet alone.
-- **Does the receiver ever put a newline after a line that it didn't finish?** Lines have no checksum, so `1/12` that's cut to `1/1` and then ended can't be told from a sound line. It would get a row of its own, and leave the real edition alone. A torn line that runs into the next piece's line is skipped.
+- **Does the receiver ever put a newline after a line that it didn't finish?** Lines have no checksum, so `1/12` that's cut to `1/1` and then ended looks sound. It's found out by the longer total on the file's other lines. So it still passes for an edition until one of those arrives, or if two lines are cut to the same total. An end mark on each line would close that, if the receiver can write one.
 - **What does the sender's side want in a resend request?** The spec only says that it's compact and exact. It's plain text, with a line of ranges for each unfinished edition. Its reader mustn't trim a line before it looks for `#`, or it would drop a file such as `#notes#`.
 - **Should a request ask for an edition that a newer one has replaced?** The log can't show whether anyone still needs it, so the request includes it.
 - **Whose repeat allows a countdown?** Here it's the loop's: once one file has come round again, every file gets a countdown, even one that has been heard only once.
@@ -18,6 +18,7 @@
 
 ## Other rules
 - An edition is a file's name, its tag and its total together. A line with another total gets a row of its own.
+- A row reads "cut short" while just one line has named it, and its total is the first digits of another total for that name and tag. It's neither complete nor requested. Such a total never replaces the longer one.
 - A file of which no piece has arrived is unknown, so it's neither listed nor requested.
 - A line counts only once its newline is written. A damaged line is skipped, and the screen shows how many were, and why the last was.
 - The log is read from its first line at each start, and nothing else is remembered. It has to be a plain file. If it's missing or unreadable, the screen says so and keeps trying.

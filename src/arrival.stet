@@ -16,6 +16,31 @@ pub type Name = Text where is_word(it), is_printable(it)
 // can't make the real edition look complete.
 pub data Edition { file: Name, tag: Name, total: Piece }
 
+// Whether a line of `whole` would name this edition if it lost its last digits.
+pub spec fn Edition.is_cut_from(self, whole: Edition) -> Bool {
+  @file == whole.file and @tag == whole.tag and is_start_of(@total, whole.total)
+}
+
+spec fn is_start_of(short: Int, long: Int) -> Bool {
+  long >= 10 and (short == long / 10 or is_start_of(short, long / 10))
+}
+
+pub fn Edition.cut_forms(self) -> List<Edition> {
+  claim every other: Edition { result.has(other) == other.is_cut_from(self) }
+
+  var forms = List<Edition>(), total = @total
+  while total >= 10 {
+    invariant every other: Edition {
+      other.is_cut_from(self) == (forms.has(other) or other.is_cut_from(Edition { ..self, total }))
+    }
+
+    total /= 10
+    forms.push(Edition { ..self, total })
+  }
+
+  forms
+}
+
 pub data Arrival { time: Moment, edition: Edition, piece: Piece } where piece <= edition.total
 
 pub table Damage | message: Str {

@@ -2,7 +2,7 @@
 import extra/term_ui as ui
 import extra/tui { Frame }
 import ./arrival { Piece }
-import ./forecast { Forecast }
+import ./forecast { Doubt, Forecast }
 import ./hole_map { Grid }
 import ./holes { Hole, Holes }
 import ./look
@@ -23,6 +23,7 @@ pub fn show(forecast: Forecast, index: Size, edit place: Piece?) {
   ui.row(height: :fill, () => {
     ui.panel("{edition.file}, edition {edition.tag}", width: :fill, () => {
       ui.canvas((edit frame) => draw_map(edit frame, holes, chosen, timetable))
+      if outlook is :unknown(:cut_short) { return ui.label(Doubt.cut_short.explanation) }
       ui.label(tally(holes, transfer.repeats))
       if outlook is :unknown(doubt) and not holes.is_complete() {
         ui.label(doubt.explanation, style: look.muted)

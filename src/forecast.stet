@@ -16,6 +16,7 @@ pub table Doubt | label: Str    | explanation: Str {
   replaced      | "replaced"    | "No countdown: a newer edition has taken its place."
   off_air       | "off air"     | "No countdown: it hasn't been heard for three laps."
   future_dated  | "check clock" | "No countdown: the log is dated in the future."
+  cut_short     | "cut short"   | "Not requested: its only line seems to be cut short."
 }
 
 pub type Outlook = expected(Timetable) | unknown(Doubt)
@@ -99,7 +100,7 @@ pub spec fn Forecast.timing(self, index: Int) -> (Pace, Lap)? {
   own_lap = try (rhythm.lap() else @lap)
   lap = min(own_lap, @lap else own_lap)
   is_due = is_live(@watch, entry.key, rhythm, lap, @now) and fits(entry.key.total, pace, lap)
-  if is_due { (pace, lap) } else { none }
+  if is_due and @watch.believes(entry.key) { (pace, lap) } else { none }
 }
 
 // `index` is a position in the watch's transfers.
@@ -115,7 +116,10 @@ pub fn Forecast.outlook(self, index: Size) -> Outlook {
   }
 
   edition = @watch.transfers.key_at(index)
-  rhythm = @watch.transfers.value_at(index).rhythm
+  transfer = @watch.transfers.value_at(index)
+  if @watch.is_cut_short(edition, transfer) { return :unknown(:cut_short) }
+
+  rhythm = transfer.rhythm
   known_lap = shorter(rhythm.lap(), @lap)
   if doubt_about(@watch, edition, rhythm, known_lap, @now) is some(doubt) { return :unknown(doubt) }
 

@@ -14,7 +14,7 @@ pub spec fn asks_for(items: [Item], edition: Edition, piece: Int) -> Bool {
 }
 
 pub fn items(watch: Watch) -> List<Item> {
-  // It asks for every piece that's missing from an edition that was heard, and for nothing else.
+  // It asks for every piece that's missing from an edition that's believed, and for nothing else.
   claim every edition: Edition {
     every piece: Int {
       asks_for(result, edition, piece) == watch.is_missing(edition, piece)
@@ -22,7 +22,8 @@ pub fn items(watch: Watch) -> List<Item> {
   }
 
   watch.transfers.filter_map((edition, transfer) => {
-    if transfer.holes.is_complete() { none } else { Item { edition, holes: transfer.holes.list() } }
+    if transfer.holes.is_complete() or watch.is_cut_short(edition, transfer) { return none }
+    Item { edition, holes: transfer.holes.list() }
   })
 }
 

@@ -69,3 +69,9 @@ test "the text reads back whatever the names and totals are" (passes: Passes) {
   expect pieces_asked(request_after(log.map(line => line[..])))
     == sent.keys().filter(piece => not log.has(piece))
 }
+
+test "a second line shows that a short total is real, and one long total can't hide it" {
+  expect pieces_asked(request_after(["a v1 1/30", "a v1 1/3"])).size == 29
+  asked = pieces_asked(request_after(["a v1 1/3", each("a v1 1/3", "a v1 2/3"), "a v1 1/30"]))
+  expect asked.has("a v1 3/3")
+}

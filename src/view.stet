@@ -112,14 +112,18 @@ fn header(forecast: Forecast) {
 }
 
 fn complete_count_text(watch: Watch) -> Text {
-  spec whole = watch.transfers.entry_list().count(entry => watch.has_every_piece(entry.key))
+  spec whole = watch.transfers.entry_list().count(entry => watch.is_complete(entry.key))
   claim result == decimal(whole) + " of " + decimal(watch.transfers.size) + " complete"
 
   prove every entry in watch.transfers.entry_list() {
-    entry.value.holes.is_complete() == watch.has_every_piece(entry.key)
+    (entry.value.holes.is_complete() and not watch.is_cut_short(entry.key, entry.value))
+      == watch.is_complete(entry.key)
   }
 
-  complete = watch.transfers.count((_, transfer) => transfer.holes.is_complete())
+  complete = watch.transfers.count((edition, transfer) => {
+    transfer.holes.is_complete() and not watch.is_cut_short(edition, transfer)
+  })
+
   "{complete} of {watch.transfers.size} complete"
 }
 
@@ -212,7 +216,7 @@ fn next_hole_text(forecast: Forecast, row: Size) -> Text {
 fn completion_text(forecast: Forecast, row: Size) -> (Text, Style) {
   require row < forecast.watch.transfers.size
 
-  spec is_whole = forecast.watch.has_every_piece(forecast.watch.transfers.key_at(row))
+  spec is_whole = forecast.watch.is_complete(forecast.watch.transfers.key_at(row))
   claim (result.0 == "✓ complete") == is_whole
 
   // It counts down to the missing piece that comes last.
@@ -224,8 +228,12 @@ fn completion_text(forecast: Forecast, row: Size) -> (Text, Style) {
   }
 
   holes = forecast.watch.transfers.value_at(row).holes
-  if holes.is_complete() { return ("✓ complete", look.good) }
-  match forecast.outlook(row) {
+  outlook = forecast.outlook(row)
+  if holes.is_complete() and outlook is not :unknown(:cut_short) {
+    return ("✓ complete", look.good)
+  }
+
+  match outlook {
     :unknown(doubt) => (doubt.label, if doubt is :learning { look.muted } else { look.warning })
     :expected(timetable) => {
       wait = timetable.until_complete(holes) else panic("an unfinished edition has a hole")

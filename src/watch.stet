@@ -21,8 +21,21 @@ pub type Watch {
   turns: Size = 0,
   // For each file, the turn at which its newest edition was first heard.
   debuts: Map<Text, Size> = Map(),
+  // What the lines of these editions would seem to name, if they were cut short.
+  cut_forms: Set<Edition> = Set(),
 }
   claim every edition, transfer in @transfers { transfer.holes.total == edition.total }
+  claim every edition: Edition { @cut_forms.has(edition) == @has_longer_total(edition) }
+
+pub spec fn Watch.has_longer_total(self, edition: Edition) -> Bool {
+  any whole: Edition { @transfers.has(whole) and edition.is_cut_from(whole) }
+}
+
+// Whether the edition has been heard, and by more than one line that may have been cut short.
+pub spec fn Watch.believes(self, edition: Edition) -> Bool {
+  @transfers.get(edition) is some(transfer)
+    and not (@progress(edition) == 1 and transfer.repeats == 0 and @has_longer_total(edition))
+}
 
 pub spec fn Watch.has_piece(self, edition: Edition, piece: Int) -> Bool {
   @transfers.get(edition) is some(transfer)
@@ -34,8 +47,12 @@ pub spec fn Watch.has_every_piece(self, edition: Edition) -> Bool {
   every piece in 1..=edition.total { @has_piece(edition, piece) }
 }
 
+pub spec fn Watch.is_complete(self, edition: Edition) -> Bool {
+  @believes(edition) and @has_every_piece(edition)
+}
+
 pub spec fn Watch.is_missing(self, edition: Edition, piece: Int) -> Bool {
-  @transfers.has(edition) and 1 <= piece <= edition.total and not @has_piece(edition, piece)
+  @believes(edition) and 1 <= piece <= edition.total and not @has_piece(edition, piece)
 }
 
 // How many pieces the screen counts for an edition.
@@ -95,8 +112,15 @@ pub fn Watch.record(edit self, arrival: Arrival) {
     var holes = Holes.new(arrival.edition.total)
     _ = holes.fill(arrival.piece)
     @transfers[arrival.edition] = Transfer { holes, rhythm: Rhythm.new(holes.total, seen) }
-    @debuts[arrival.edition.file] = @turns
+    if not @cut_forms.has(arrival.edition) { @debuts[arrival.edition.file] = @turns }
+    @cut_forms.extend(arrival.edition.cut_forms())
   }
+}
+
+// A receiver that dies in "1/12" may leave "1/1", and then begin a new line. That gives an edition
+// which no other line names, beside one with a longer total.
+pub fn Watch.is_cut_short(self, edition: Edition, transfer: Transfer) -> Bool {
+  transfer.holes.missing == edition.total - 1 and transfer.repeats == 0 and @cut_forms.has(edition)
 }
 
 // Whether a new edition of this file has appeared since this one was last heard.
