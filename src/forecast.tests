@@ -7,7 +7,11 @@ type Link { watch: Watch = Watch.new(), time: Duration = 0s }
 
 // Sends one pass of an edition, such as "a v1".
 fn Link.send(edit self, edition: Str, total: Int, lost: [Int] = []) {
-  for piece in 1..=total {
+  @send_first(total, edition, total, lost)
+}
+
+fn Link.send_first(edit self, count: Int, edition: Str, total: Int, lost: [Int] = []) {
+  for piece in 1..=count {
     @time += 1s
     if not lost.has(piece) { hear(edit @watch, @time, "{edition} {piece}/{total}") }
   }
@@ -97,6 +101,19 @@ test "a small file that's sent twice in each lap doesn't shorten the others' lap
   }
 
   expect link.report() == "2s 11s 25s"
+}
+
+test "a sender that restarts in its largest file doesn't put the others off air" {
+  var link = Link {}
+  for _ in 0..3 {
+    link.send("a v1", 600)
+    link.send("b v1", 10, [3])
+  }
+
+  link.send_first(20, "a v1", 600)
+  link.send_first(100, "a v1", 600)
+  expect Forecast.new(link.watch, start + link.time).lap == 610s
+  expect not link.report().contains("off_air")
 }
 
 test "a log that's dated in the future has no countdown" {
