@@ -1,7 +1,7 @@
 // Puts the editions' rhythms together, to say when each will next go by.
 import ./arrival { Edition }
-import ./rhythm { Lap, Pace, Rhythm }
-import ./timetable { Timetable, fits }
+import ./rhythm { Lap, Pace, Rhythm, fits }
+import ./timetable { Timetable }
 import ./watch { Watch }
 
 // An edition that has been silent for this many laps has probably left the loop.

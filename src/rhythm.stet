@@ -24,6 +24,13 @@ pub fn Pace.time_for(self, pieces: Piece) -> Duration? {
   Duration.checked_from_micros(try @time.micros().mul_div(pieces, @pieces, :floor))
 }
 
+// How many microseconds one pass through an edition takes at this pace.
+pub spec fn pass_time(total: Piece, pace: Pace) -> Int { pace.time.micros() * total / pace.pieces }
+
+pub spec fn fits(total: Piece, pace: Pace, lap: Lap) -> Bool {
+  pass_time(total, pace) <= (lap + lap / 4).micros()
+}
+
 // A lap is the time between two sightings of one piece. Many such gaps span several laps, because
 // the piece was lost in between, and a Stopwatch leaves those out.
 type Stopwatch {
@@ -118,6 +125,11 @@ pub fn Rhythm.hear(edit self, seen: Sighting, is_repeat: Bool) {
     if @timed_at(piece) is some(time) {
       (old self).timed_at(piece) == time or (piece == seen.piece and time == seen.time)
     }
+  }
+
+  // The sender can't have gone round in less time than this one edition takes.
+  claim if @lap() != (old self).lap() {
+    @lap() is some(lap) and @pace() is some(pace) and fits(@total, pace, lap)
   }
 
   // A second piece gives the first pace, and then a timed piece's return gives the first lap.

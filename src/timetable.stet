@@ -1,7 +1,7 @@
 // Says how long it is until the sender next comes to each piece of an edition.
 import ./arrival { Piece }
 import ./holes { Hole, Holes }
-import ./rhythm { Lap, Pace, Sighting }
+import ./rhythm { Lap, Pace, Sighting, fits, pass_time }
 
 // A piece stays due for this long, since its line takes a moment to reach the screen.
 const grace = 1s
@@ -46,13 +46,6 @@ pub spec fn Timetable.is_longest_wait(self, holes: Holes, wait: Duration) -> Boo
 
 // No Duration is longer than 2^60 microseconds.
 spec fn as_wait(micros: Int) -> Duration { 1us * min(max(micros, 0), 1 << 60) }
-
-// How many microseconds one pass through an edition takes at this pace.
-pub spec fn pass_time(total: Piece, pace: Pace) -> Int { pace.time.micros() * total / pace.pieces }
-
-pub spec fn fits(total: Piece, pace: Pace, lap: Lap) -> Bool {
-  pass_time(total, pace) <= (lap + lap / 4).micros()
-}
 
 // Returns none if the edition can't fit in the lap, which means that one of the two isn't known
 // yet.
