@@ -112,8 +112,10 @@ test "a sender that restarts in its largest file doesn't put the others off air"
 
   link.send_first(20, "a v1", 600)
   link.send_first(100, "a v1", 600)
-  expect Forecast.new(link.watch, start + link.time).lap == 610s
-  expect not link.report().contains("off_air")
+  expect Forecast.new(link.watch, start + link.time).lap == 610s + 20s
+
+  // A countdown runs from its own file's last piece, so it doesn't know of the 20 s yet (NOTES.md).
+  expect link.report() == "done {503s - 20s}"
 }
 
 test "a log that's dated in the future has no countdown" {

@@ -31,6 +31,16 @@ pub spec fn fits(total: Piece, pace: Pace, lap: Lap) -> Bool {
   pass_time(total, pace) <= (lap + lap / 4).micros()
 }
 
+// How much of the lap one pass takes, or none if it can't fit.
+pub fn Pace.span_in(self, lap: Lap, total: Piece) -> Duration? {
+  claim (result is not none) == fits(total, self, lap)
+  claim if result is some(span) { span.micros() == min(pass_time(total, self), lap.micros()) }
+
+  // An edition that has the loop to itself fills the lap, and noise may take it a little over.
+  estimate = try @time_for(total)
+  if estimate > lap + lap / 4 { none } else { min(estimate, lap) }
+}
+
 // A lap is the time between two sightings of one piece. Many such gaps span several laps, because
 // the piece was lost in between, and a Stopwatch leaves those out.
 type Stopwatch {
@@ -42,10 +52,13 @@ type Stopwatch {
   is_in_doubt: Bool = false,
 }
 
-fn Stopwatch.measure(edit self, from: Moment, to: Moment) {
+fn Stopwatch.measure(edit self, from: Moment, to: Moment, total: Piece, pace: Pace) {
   // This gap has the last believed one inside it, so it's at least two laps.
   if from < @trusted_from { return }
   gap = Lap.of(to - from) else return
+
+  // A sender that restarts in the middle of a pass comes back to a piece without going round.
+  if pace.span_in(gap, total) is none { return }
 
   // After an outage every gap is too long. So a much longer lap has to happen twice in a row.
   if @lap is some(lap) and gap > lap + lap / 2 and not @is_in_doubt {
@@ -140,8 +153,8 @@ pub fn Rhythm.hear(edit self, seen: Sighting, is_repeat: Bool) {
           and pace.pieces == seen.piece - old @latest.piece
           and pace.time == seen.time - old @latest.time
       }
-    } else if is_repeat and last_time is some(time) and time < seen.time {
-      @lap() is not none
+    } else if is_repeat and last_time is some(time) and Lap.of(seen.time - time) is some(gap) {
+      @pace() is some(pace) and (@lap() is not none) == fits(@total, pace, gap)
     }
   }
 
@@ -160,7 +173,10 @@ pub fn Rhythm.hear(edit self, seen: Sighting, is_repeat: Bool) {
   if earlier.piece != seen.piece { return }
 
   // A lone piece may be a heartbeat, which is sent far more often than the loop goes round.
-  if is_repeat and @pace() is not none { @stopwatch.measure(earlier.time, seen.time) }
+  if is_repeat and @pace() is some(pace) {
+    @stopwatch.measure(earlier.time, seen.time, @total, pace)
+  }
+
   @stopwatch.marks[stretch] = seen
 }
 

@@ -60,11 +60,7 @@ pub fn Timetable.of(
   claim (result is not none) == fits(total, pace, lap)
   claim if result is some(timetable) { timetable.total == total }
 
-  // An edition that has the loop to itself fills the lap, and noise may take it a little over.
-  estimate = try pace.time_for(total)
-  if estimate > lap + lap / 4 { return none }
-  span = min(estimate, lap)
-
+  span = try pace.span_in(lap, total)
   cutoff = max(now - grace, latest.time)
   since_start = cutoff - latest.time + offset(latest.piece, total, span)
   phase = 1us * since_start.micros().floor_mod(lap.micros())
