@@ -118,6 +118,26 @@ test "a sender that restarts in its largest file doesn't put the others off air"
   expect link.report() == "done {503s - 20s}"
 }
 
+test "the start of one pass and the end of the next aren't taken for one slow pass" {
+  // Either it's a new edition, which has no lap of its own, or the lap is a little short.
+  (edition, pause) = each(("b v2", 3s), ("b v1", 0s))
+  var link = Link {}
+  for _ in 0..3 {
+    link.send("a v1", 50)
+    link.send("b v1", 6, [3])
+    link.time += 3s
+  }
+
+  link.send("a v1", 50)
+  link.send(edition, 6, [3, 4, 5, 6])
+  link.time += pause
+  link.send("a v1", 50)
+  link.send(edition, 6, [1, 2, 3])
+  link.time += pause
+  link.send("a v1", 50)
+  expect link.report().ends_with(" 3s")
+}
+
 test "a log that's dated in the future has no countdown" {
   var link = link_after(2)
   link.time -= 1h
