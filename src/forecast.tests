@@ -174,6 +174,47 @@ test "on a steady link that loses a third, each file completes when it was said 
   expect link.report() == waits.join(" ")
 }
 
+type Digit = Int where 0 <= it <= 9
+
+// Each pass has a pause before it, and the first and last of the pieces that get through.
+type Passes = List<(Digit, Digit, Digit)> where it.size <= 6
+
+test "whatever is lost, a file that was just heard counts down at the sender's own pace" (
+  passes: Passes,
+) {
+  var link = Link {}
+  for _ in 0..2 {
+    link.send("a v1", 100)
+    link.send("b v1", 10)
+  }
+
+  for (pause, first, last) in passes {
+    link.time += 1s * pause
+    link.send("a v1", 100)
+    link.send_first(last, "b v2", 10, List.filled_by(first, piece => Int(piece)))
+    if max(first, 1) <= last {
+      outlook = Forecast.new(link.watch, start + link.time).outlook(2)
+      :expected(timetable) = outlook else panic("it has no countdown")
+      expect timetable.until_piece(10) == 1s * (10 - last)
+    }
+
+    link.time += 1s * (10 - last)
+  }
+}
+
+test "after an outage in the very first pass, the pace is right as soon as the lap is" {
+  heard = each(1..=20)
+  var link = Link {}
+  link.send_first(heard, "a v1", 40)
+  link.time = 400s
+  link.send("a v1", 40, List.filled_by(heard, i => i + 1))
+  link.time = 800s
+  link.send_first(heard + 1, "a v1", 40)
+
+  forecast = Forecast.new(link.watch, start + link.time)
+  expect forecast.lap == 400s and forecast.pace?.time_for(1) == 1s
+}
+
 type Few = Int where 0 <= it <= 3
 
 test "however wild the log, a countdown is at most a lap" (
