@@ -28,6 +28,7 @@
 - Only a repeat that shows the loop going round starts the countdowns. A piece that's said twice in a row, a copy within a second, and a file of one piece don't.
 - A lap that becomes shorter, or up to half as long again, is learned at the next repeat. One that grows more has to happen twice, since an outage looks the same.
 - A piece that returns in under four fifths of the time that its file takes doesn't set a lap, since the sender must have restarted. A later restart looks like a shorter loop, and can spoil the countdowns for two laps.
+- A file that's unheard for three quarters of a lap in the middle of a pass is taken to have gone round, so that silence doesn't slow its pace.
 - A file's countdowns run from its own last piece. If the loop is held up, as by a restart or a new file, they're early by that much until the file is heard again.
 - A piece reads "now" for a second after it's due, and then counts down to the next lap.
 - Countdowns go by this computer's clock, which has to agree with the log's. An unfinished edition shows a word instead when there's no countdown:

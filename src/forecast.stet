@@ -96,9 +96,9 @@ fn doubt_about(watch: Watch, edition: Edition, rhythm: Rhythm, lap: Lap?, now: M
 pub spec fn Forecast.timing(self, index: Int) -> (Pace, Lap)? {
   entry = try @watch.transfers.entry_list().get(index)
   rhythm = entry.value.rhythm
-  pace = try (rhythm.pace() else @pace)
   own_lap = try (rhythm.lap() else @lap)
   lap = min(own_lap, @lap else own_lap)
+  pace = if rhythm.pace() is some(own) and not own.joins_passes(lap) { own } else { try @pace }
   is_due = is_live(@watch, entry.key, rhythm, lap, @now) and fits(entry.key.total, pace, lap)
   if is_due and @watch.believes(entry.key) { (pace, lap) } else { none }
 }
@@ -124,7 +124,8 @@ pub fn Forecast.outlook(self, index: Size) -> Outlook {
   if doubt_about(@watch, edition, rhythm, known_lap, @now) is some(doubt) { return :unknown(doubt) }
 
   lap = known_lap else return :unknown(if @is_link_silent { :off_air } else { :learning })
-  pace = rhythm.pace() else @pace else return :unknown(:learning)
+  own_pace = if rhythm.pace()?.joins_passes(lap) == true { none } else { rhythm.pace() }
+  pace = own_pace else @pace else return :unknown(:learning)
   timetable = Timetable.of(edition.total, pace, lap, rhythm.latest, @now)
   :expected(timetable else return :unknown(:learning))
 }

@@ -16,8 +16,17 @@ pub type Lap = Duration where it > 0s
 // `turn` counts the arrivals of every edition.
 pub data Sighting { piece: Piece, time: Moment, turn: Size }
 
-// The sender moved on by `pieces` in `time`.
-pub data Pace { pieces: Piece, time: Duration } where time >= 0s
+// The sender moved on by `pieces` in `time`, and was never unheard for more than `longest_silence`.
+pub data Pace { pieces: Piece, time: Duration, longest_silence: Duration = 0s } where time >= 0s
+
+// Whether the sender may have gone round unheard. One lap can be a little shorter than another.
+fn hides_lap(silence: Duration, lap: Lap?) -> Bool {
+  lap is some(known) and silence > known - known / 4
+}
+
+// Until an edition's lap is known, the start of one pass and the end of a later one look like one
+// slow pass.
+pub fn Pace.joins_passes(self, lap: Lap?) -> Bool { hides_lap(@longest_silence, lap) }
 
 // Returns none if that's too long to express.
 pub fn Pace.time_for(self, pieces: Piece) -> Duration? {
@@ -73,6 +82,8 @@ pub type Rhythm {
   // The ends of what has been heard of the current pass.
   earliest: Sighting,
   pub readonly latest: Sighting,
+  // The longest wait for a piece between those two.
+  longest_silence: Duration = 0s,
   // The last arrival, even if it was left out of the pass.
   pub readonly previous: Sighting,
   earlier_pace: Pace? = none,
@@ -117,11 +128,19 @@ fn stretch_of(piece: Piece, total: Piece) -> Int { (piece - 1) / total.ceil_div(
 
 pub fn Rhythm.lap(self) -> Lap? { @stopwatch.lap }
 
-// The current pass sets the pace once it has covered half as many pieces as the earlier one did.
-pub fn Rhythm.pace(self) -> Pace? {
+pub fn Rhythm.pace(self) -> Pace? { @pace_given(@lap()) }
+
+// The current pass sets the pace once it has covered half as many pieces as the earlier one did, or
+// at once if that was really two.
+fn Rhythm.pace_given(self, lap: Lap?) -> Pace? {
   pieces = Piece.of(@latest.piece - @earliest.piece) else return @earlier_pace
-  if @earlier_pace is some(earlier) and pieces < earlier.pieces / 2 { return earlier }
-  Pace { pieces, time: @latest.time - @earliest.time }
+  if @earlier_pace is some(earlier)
+      and pieces < earlier.pieces / 2
+      and not earlier.joins_passes(lap) {
+    return earlier
+  }
+
+  Pace { pieces, time: @latest.time - @earliest.time, longest_silence: @longest_silence }
 }
 
 // `is_repeat` says whether this piece had arrived before.
@@ -142,7 +161,7 @@ pub fn Rhythm.hear(edit self, seen: Sighting, is_repeat: Bool) {
 
   // The sender can't have gone round in less time than this one edition takes.
   claim if @lap() != (old self).lap() {
-    @lap() is some(lap) and @pace() is some(pace) and fits(@total, pace, lap)
+    @lap() is some(lap) and @pace_given((old self).lap()) is some(pace) and fits(@total, pace, lap)
   }
 
   // A second piece gives the first pace, and then a timed piece's return gives the first lap.
@@ -154,7 +173,7 @@ pub fn Rhythm.hear(edit self, seen: Sighting, is_repeat: Bool) {
           and pace.time == seen.time - old @latest.time
       }
     } else if is_repeat and last_time is some(time) and Lap.of(seen.time - time) is some(gap) {
-      @pace() is some(pace) and (@lap() is not none) == fits(@total, pace, gap)
+      @pace_given(none) is some(pace) and (@lap() is not none) == fits(@total, pace, gap)
     }
   }
 
@@ -165,7 +184,13 @@ pub fn Rhythm.hear(edit self, seen: Sighting, is_repeat: Bool) {
   if seen.time < @latest.time - jitter { return @restart_clock(seen) }
   if is_echo or @is_straggler(seen) { return }
 
-  if not @continues_pass(seen) { (@earlier_pace, @earliest) = (@pace(), seen) }
+  silence = seen.time - @latest.time
+  if seen.piece > @latest.piece and not hides_lap(silence, @lap()) {
+    @longest_silence = max(@longest_silence, silence)
+  } else {
+    (@earlier_pace, @earliest, @longest_silence) = (@pace(), seen, 0s)
+  }
+
   @latest = seen
 
   stretch = stretch_of(seen.piece, @total)
@@ -182,7 +207,7 @@ pub fn Rhythm.hear(edit self, seen: Sighting, is_repeat: Bool) {
 
 // The log's clock has gone back, so no earlier time can be compared with a later one.
 fn Rhythm.restart_clock(edit self, seen: Sighting) {
-  (@earliest, @latest) = (seen, seen)
+  (@earliest, @latest, @longest_silence) = (seen, seen, 0s)
   @stopwatch = Stopwatch { lap: @stopwatch.lap, trusted_from: seen.time }
 }
 
@@ -196,9 +221,4 @@ fn Rhythm.is_straggler(self, seen: Sighting) -> Bool {
   pace = @pace() else return false
   way_round = pace.time_for(@total - (@latest.piece - seen.piece)) else return false
   elapsed < min(way_round / 4, max_lateness)
-}
-
-fn Rhythm.continues_pass(self, seen: Sighting) -> Bool {
-  is_a_lap_later = @lap() is some(lap) and seen.time - @latest.time >= lap
-  seen.piece > @latest.piece and not is_a_lap_later
 }
