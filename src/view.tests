@@ -156,6 +156,14 @@ test "a silent link is shown, and its countdowns stop" {
   expect not has_countdown(desk.screen().lines()[1..].join("\n"))
 }
 
+test "a silent link is shown even if the loop was once much longer" {
+  append(log_of(["old v1 1/2", "old v1 2/2"], -7200) + log_of(["old v1 1/2"], -60))
+  append(log_of(["old v2 1/1"], -1))
+  var desk = desk_after_repeat()
+  desk.wait(1h)
+  expect desk.screen().contains("Loop: the link is silent")
+}
+
 const down = "\x1b[B"
 const right = "\x1b[C"
 const left = "\x1b[D"
