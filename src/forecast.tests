@@ -215,6 +215,26 @@ test "after an outage in the very first pass, the pace is right as soon as the l
   expect forecast.lap == 400s and forecast.pace?.time_for(1) == 1s
 }
 
+type History = List<u16> where 1 <= it.size <= 4
+
+test "whatever the loop has been, a dead link is called silent once its last loop is given up" (
+  pauses: History,
+) {
+  var link = Link {}, lap = 0s
+  for edition, pause in pauses {
+    lap = 15s + 1s * pause
+    for _ in 0..2 {
+      link.time += lap - 5s
+      link.send("a v{edition}", 5)
+    }
+  }
+
+  is_given_up = each(false, true)
+  silence = lap * 3 + if is_given_up { 1s } else { 0s }
+  forecast = Forecast.new(link.watch, start + link.time + silence)
+  expect (forecast.lap is none) == is_given_up and forecast.is_link_silent == is_given_up
+}
+
 type Few = Int where 0 <= it <= 3
 
 test "however wild the log, a countdown is at most a lap" (
