@@ -31,6 +31,7 @@
 - A file that's unheard for three quarters of a lap in the middle of a pass is taken to have gone round, so that silence doesn't slow its pace.
 - A file's countdowns run from its own last piece. If the loop is held up, as by a restart or a new file, they're early by that much until the file is heard again.
 - A piece reads "now" for a second after it's due, and then counts down to the next lap.
+- "The link is silent" takes the loop's place once no edition is going round, and nothing has been heard for three laps of the last one that was.
 - Countdowns go by this computer's clock, which has to agree with the log's. An unfinished edition shows a word instead when there's no countdown:
   - "learning": the loop hasn't repeated, or the edition doesn't fit in the lap that's known.
   - "replaced": a new edition of the file has appeared since this one was last heard.

@@ -62,7 +62,7 @@ pub fn Forecast.new(watch: Watch, now: Moment) -> Forecast {
     }
   }
 
-  var forecast = Forecast { watch, now }, largest = 0, longest_lap = 0s
+  var forecast = Forecast { watch, now }, largest = 0, last_lap = 0s, last_turn = 0
   for edition, transfer in watch.transfers {
     invariant (largest > 0) == (forecast.lap is not none)
     invariant every index in 0..watch.transfers.size {
@@ -70,15 +70,17 @@ pub fn Forecast.new(watch: Watch, now: Moment) -> Forecast {
     }
 
     lap = transfer.rhythm.lap() else continue
-    longest_lap = max(longest_lap, lap)
+    turn = transfer.rhythm.previous.turn
+    if turn > last_turn { (last_lap, last_turn) = (lap, turn) }
     if edition.total > largest and doubt_about(watch, edition, transfer.rhythm, lap, now) is none {
       forecast = Forecast { watch, now, lap, pace: transfer.rhythm.pace() }
       largest = edition.total
     }
   }
 
-  if longest_lap > 0s and watch.last_heard is some(time) {
-    forecast.is_link_silent = now - time > longest_lap * laps_to_wait
+  // The loop may once have been longer, so this goes by the lap of the edition that was heard last.
+  if last_lap > 0s and watch.last_heard is some(time) {
+    forecast.is_link_silent = now - time > last_lap * laps_to_wait
   }
 
   forecast
