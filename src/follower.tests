@@ -89,6 +89,15 @@ test "a log that was emptied is read from its start, however far it has grown si
   expect new_lines(edit follower) == ["1 {line}"]
 }
 
+test "a log that's emptied under a receiver that keeps its place loses no line" {
+  var follower = follower_after("a\n".repeat(each(1, 20_000)))
+  file = io.open_to_write("log")
+  place = file.size()
+  file.resize(0)
+  file.write_at(place, "b\n")
+  expect new_lines(edit follower) == ["1 b"]
+}
+
 test "a file operation that fails neither loses a line nor repeats one" {
   var follower = follower_after("a\nb"), lines = List<Text>()
   append("log", "c\n")
