@@ -111,7 +111,8 @@ fn Receiver.write(edit self, count: Size) {
 // Notes the lines that have become whole since the last look.
 fn Receiver.look(edit self) {
   for LogFile { now, before } in copy @files {
-    lines = now.split('\n').list()
+    // A damaged line's zero looks like any other, if it happens to begin the file.
+    lines = now[(now.find_where(byte => byte != 0) else now.size)..].split('\n').list()
     already_seen = if now.starts_with(before) { before.count(byte => byte == '\n') } else { 0 }
     for line in lines[already_seen..lines.size - 1] {
       if @sound.get(line.trim()) is some(piece) {
@@ -151,7 +152,7 @@ fn save_and_compare(edit state: App, edit receiver: Receiver) {
   expect (state.skipped?.count else 0) == receiver.skipped
 }
 
-type Step = save | tear | rotate | empty
+type Step = save | tear | rotate | empty | empty_and_keep_place
 type Steps = List<Step> where it.size <= 40
 
 test "only whole, sound lines count, through damage, cut writes and rotation" (
@@ -166,9 +167,12 @@ test "only whole, sound lines count, through damage, cut writes and rotation" (
     match step {
       :tear => (receiver.unwritten, receiver.is_torn) = ([], true)
       :save => save_and_compare(edit state, edit receiver)
-      :empty => {
-        io.open_to_write(receiver.path).resize(0)
-        receiver.files[receiver.files.size - 1].now.clear()
+      :empty | :empty_and_keep_place => {
+        file = io.open_to_write(receiver.path)
+        zeros = if step is :empty { 0 } else { file.size() }
+        file.resize(0)
+        file.resize(zeros)
+        receiver.files[receiver.files.size - 1].now = List.filled(zeros, u8(0))
       }
       // A rotation takes two steps, and the receiver goes on writing between them.
       :rotate if receiver.path.display() == "log" => {
