@@ -22,7 +22,7 @@
 - A file of which no piece has arrived is unknown, so it's neither listed nor requested.
 - A line counts only once its newline is written. A damaged line is skipped, and the screen shows how many were, and why the last was.
 - The log is read from its first line at each start, and nothing else is remembered. It has to be a plain file. If it's missing or unreadable, the screen says so and keeps trying.
-- When the log is rotated or emptied, the pieces that were already read still count, until the program quits. Lines that are wiped before they're read are lost, and so is a line that a rotation cuts in two, or a log that comes and goes between two looks, which are 200 ms apart.
+- When the log is rotated or emptied, the pieces that were already read still count, until the program quits. Lines that are wiped before they're read are lost, and so is a line that a rotation cuts in two, or a log that comes and goes between two looks, which are 200 ms apart. Zero bytes at the start of the log are ignored.
 - A save replaces the earlier request whole, even when nothing is missing. It's refused while the log hasn't been read to its end, and if the request's file is the log. During a rotation, that's both the log's name and the file that was moved aside, for as long as it's being read.
 - While neither the log nor the request exists, and one of their names is a link, a save is refused, since the two may lead to one place.
 - Only a repeat that shows the loop going round starts the countdowns. A piece that's said twice in a row, a copy within a second, and a file of one piece don't.

@@ -75,6 +75,11 @@ fn Place.advance(edit self, file: io.File, handle: fn(Size, [u8])) -> Bool {
   @at += chunk.size
   @tail = copy (@tail + chunk.last_items(tail_bytes)).last_items(tail_bytes)
 
+  // If a receiver keeps its offset when the log is emptied, the file has zeros up to there.
+  if @line_count == 0 and @unfinished.is_empty() {
+    chunk.remove_range(0, chunk.find_where(byte => byte != 0) else chunk.size)
+  }
+
   if finish_lines(edit @unfinished, chunk) is some(lines) {
     for line in lines.split('\n') {
       @line_count += 1

@@ -62,7 +62,14 @@ test "the text reads back whatever the names and totals are" (passes: Passes) {
   var sent = Set<Text>(), log = List<Text>()
   for (file, tag, total, picks) in passes {
     pieces = List.filled_by(total, i => "{file.word} {tag.word} {i + 1}/{total}")
-    if not picks.is_empty() { sent.extend(pieces) }  // Otherwise the edition is unknown.
+    totals = passes
+      .filter(pass => pass.0 == file and pass.1 == tag)
+      .flat_map(pass => pass.3.map(_ => "{pass.2}"))
+    is_cut_short = totals.count(other => other == "{total}") == 1
+      and totals.count(other => other.starts_with("{total}")) > 1
+
+    // With no picks, the edition is unknown.
+    if not picks.is_empty() and not is_cut_short { sent.extend(pieces) }
     for pick in picks { log.push(pieces[pick % total]) }
   }
 
