@@ -1,12 +1,15 @@
 # Notes
 
 ## Open questions about the spec
-- **What does the receiver's log look like?** The spec doesn't say, so this program defines it: one line for each piece, as `TIME FILE EDITION PIECE/TOTAL`. A receiver that writes something else needs a change to src/arrival.stet alone.
-- **Does the receiver ever put a newline after a line that it didn't finish?** Lines have no checksum, so `1/12` that's cut to `1/1` and then ended looks sound. It's found out by the longer total on the file's other lines. So it still passes for an edition until one of those arrives, or if two lines are cut to the same total. An end mark on each line would close that, if the receiver can write one.
+- **What does the receiver's log look like?** The spec doesn't say, so this program defines it: one line for each piece, as `TIME FILE EDITION PIECE/TOTAL`. A receiver that writes something else needs a change to src/arrival.stet alone. So does one whose file names have spaces, since those lines are skipped.
+- **Does the receiver ever put a newline after a line that it didn't finish?** Lines have no checksum, so `1/12` that's cut to `1/1` and then ended looks sound. It's found out by the longer total on the file's other lines. So it still passes for an edition until one of those arrives, or if two lines are cut to the same total, or one is read twice. An end mark on each line would close that, if the receiver can write one.
 - **What does the sender's side want in a resend request?** The spec only says that it's compact and exact. It's plain text, with a line of ranges for each unfinished edition. Its reader mustn't trim a line before it looks for `#`, or it would drop a file such as `#notes#`.
 - **Should a request ask for an edition that a newer one has replaced?** The log can't show whether anyone still needs it, so the request includes it.
+- **Should progress outlive a rotation and a restart?** Only the current log is read at a start, so pieces that are only in a rotated log are then shown as missing, and requested. The program could take older logs too, or save what it has read.
+- **Should a save refuse to replace a file that isn't a request?** It replaces whatever `--request` names, even a rotated log that's no longer being read. It could check the first line.
 - **Whose repeat allows a countdown?** Here it's the loop's: once one file has come round again, every file gets a countdown, even one that has been heard only once.
 - **Does the sender send each file's pieces in ascending order, at a fairly even pace?** The countdowns assume so, since a piece that has never arrived has no time of its own to go by. Progress and the request don't depend on it.
+- **Is each file sent once in a lap?** The largest live file times the loop, so a small index may be sent more often, at even intervals. If the largest is sent twice, the others count down to a chance that doesn't come in every second half lap. If an outage hides its second pass, the loop reads too long until its next, or for three of those long laps if it has left. If every file goes just once, the shortest lap could time the loop, which would mend that.
 
 ## Rules that must always hold
 1. A file is called complete only when every piece of one edition has arrived. Pieces of different editions never add up.
