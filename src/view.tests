@@ -87,6 +87,28 @@ test "a save that fails says so, and keeps the earlier request" {
   expect io.read_text("request") == "earlier"
 }
 
+test "a save leaves a rotated log or a note as it is, and says why" {
+  append(log_of(["a v1 1/5"]))
+  held = each(log_of(["a v1 2/5"], -1), "hello")
+  io.save("request", held)
+  var desk = Desk.new()
+  screen = desk.press("s")
+  expect io.read_text("request") == held
+  expect screen.contains("Not saved: it would overwrite something that isn't a request")
+}
+
+test "a save replaces an empty file, and the next one replaces that request" {
+  append(log_of(["a v1 1/3"]))
+  io.save("request", "")
+  var desk = Desk.new()
+  _ = desk.press("s")
+  expect pieces_asked(io.read_text("request")) == ["a v1 2/3", "a v1 3/3"]
+
+  append(log_of(["a v1 2/3"], 1))
+  _ = desk.press("s")
+  expect pieces_asked(io.read_text("request")) == ["a v1 3/3"]
+}
+
 test "no request is saved from a log that can't be read" {
   var desk = Desk.new()
   expect desk.press("s").contains("Not saved: the log hasn't been read to its end")
