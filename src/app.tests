@@ -54,6 +54,65 @@ test "a request can be saved beside a log that was moved aside" {
   expect io.read_text(request_file).contains("\na v1 2/2\n")
 }
 
+// A file is made of these, so that it's often a request, and often very nearly one.
+const scraps = ["# resend request", "# resend", " request", "#", " ", "\n", "\u{feff}", "a v1 2/2"]
+
+type Scrap = Int where 0 <= it < 8
+type Scraps = List<Scrap> where it.size <= 4
+type Route = by_name | by_symlink | by_hard_link
+
+test "a save changes no file but an empty one or an earlier request" (parts: Scraps, route: Route) {
+  held = parts.map(part => scraps[part]).join("")
+  append("log", log_of(["a v1 1/3"]))
+  append("file", held)
+  match route {
+    :by_name => io.rename("file", "request")
+    :by_symlink => file_details.make_symlink("file", "request")
+    :by_hard_link => file_details.make_hard_link("file", "request")
+  }
+
+  before = copy Fs.files
+  var state = App.new("log", "request")
+  summary = some(state.save_request(start)) catch _ { none }
+  if held.is_empty() or held.lines()[0].starts_with("# resend request") {
+    expect summary is not none
+    expect pieces_asked(io.read_text("request")) == ["a v1 2/3", "a v1 3/3"]
+  } else {
+    expect summary is none and Fs.files == before
+  }
+}
+
+test "a save leaves alone what isn't a plain file, or can't be read" {
+  append("log", log_of(["a v1 1/3"]))
+  io.make_folders("folder")
+  file_details.make_pipe("pipe", 0o600)
+  Fs.files["/dev/tape"] = []
+  append("write_only", "# resend request\n")
+  file_details.chmod("write_only", 0o200)
+
+  names: [Path; 4] = ["folder", "pipe", "/dev/tape", "write_only"]
+  before = copy Fs.files
+  var state = App.new("log", names[each(0..4)])
+  expect state.save_request(start) fails _
+  expect Fs.files == before
+}
+
+test "a save never replaces a log that was followed, whatever it holds and wherever it went" {
+  held = ["", "# resend request\n", log_of(["a v1 1/3"])][each(0..3)]
+  append("log", held)
+  var state = App.new("log", "request")
+  state.poll()
+  io.rename("log", "request")
+  for second in 0..each(0..5) {
+    append("log", log_of(["a v1 2/3"], second))
+    state.poll()
+    io.rename("log", "log.1")
+  }
+
+  expect state.save_request(start) fails _
+  expect io.read_text("request") == held
+}
+
 // What a file holds now, and what it held at the last look.
 data LogFile { now: List<u8> = [], before: List<u8> = [] }
 
