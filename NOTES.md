@@ -6,7 +6,6 @@
 - **What does the sender's side want in a resend request?** The spec only says that it's compact and exact. It's plain text, with a line of ranges for each unfinished edition. Its reader mustn't trim a line before it looks for `#`, or it would drop a file such as `#notes#`.
 - **Should a request ask for an edition that a newer one has replaced?** The log can't show whether anyone still needs it, so the request includes it.
 - **Should progress outlive a rotation and a restart?** Only the current log is read at a start, so pieces that are only in a rotated log are then shown as missing, and requested. The program could take older logs too, or save what it has read.
-- **Should a save refuse to replace a file that isn't a request?** It replaces whatever `--request` names, even a rotated log that's no longer being read. It could check the first line.
 - **Whose repeat allows a countdown?** Here it's the loop's: once one file has come round again, every file gets a countdown, even one that has been heard only once.
 - **Does the sender send each file's pieces in ascending order, at a fairly even pace?** The countdowns assume so, since a piece that has never arrived has no time of its own to go by. Progress and the request don't depend on it.
 - **Is each file sent once in a lap?** The largest live file times the loop, so a small index may be sent more often, at even intervals. If the largest is sent twice, the others count down to a chance that doesn't come in every second half lap. If an outage hides its second pass, the loop reads too long until its next, or for three of those long laps if it has left. If every file goes just once, the shortest lap could time the loop, which would mend that.
@@ -17,7 +16,7 @@
 3. The resend request asks for every missing piece, and for nothing else.
 4. No countdown appears before a repeat has been seen.
 5. A damaged or half-written line of the log never counts as a piece.
-6. The receiver's log is never changed.
+6. A save never changes a log, or a file that holds anything but an earlier request.
 
 ## Other rules
 - An edition is a file's name, its tag and its total together. A line with another total gets a row of its own.
@@ -26,7 +25,8 @@
 - A line counts only once its newline is written. A damaged line is skipped, and the screen shows how many were, and why the last was.
 - The log is read from its first line at each start, and nothing else is remembered. It has to be a plain file. If it's missing or unreadable, the screen says so and keeps trying.
 - When the log is rotated or emptied, the pieces that were already read still count, until the program quits. Lines that are wiped before they're read are lost, and so is a line that a rotation cuts in two, or a log that comes and goes between two looks, which are 200 ms apart. Zero bytes at the start of the log are ignored.
-- A save replaces the earlier request whole, even when nothing is missing. It's refused while the log hasn't been read to its end, and if the request's file is the log. During a rotation, that's both the log's name and the file that was moved aside, for as long as it's being read.
+- A save replaces the earlier request whole, even when nothing is missing. It's refused while the log hasn't been read to its end, and if the request's file is the log. That's both the log's name and any file that has been followed under it, even an empty one.
+- A request that an editor has put a byte-order mark in front of isn't replaced.
 - While neither the log nor the request exists, and one of their names is a link, a save is refused, since the two may lead to one place.
 - Only a repeat that shows the loop going round starts the countdowns. A piece that's said twice in a row, a copy within a second, and a file of one piece don't.
 - A lap that becomes shorter, or up to half as long again, is learned at the next repeat. One that grows more has to happen twice, since an outage looks the same.

@@ -18,6 +18,7 @@ pub table Refusal | message: Str {
   log_is_unread   | "the log hasn't been read to its end"
   is_the_log      | "the request would overwrite the log"
   may_be_the_log  | "the log is away, and a link could put the request in its place"
+  not_a_request   | "it would overwrite something that isn't a request"
 }
 
 pub type App {
@@ -83,10 +84,13 @@ pub fn App.save_request(edit self, now: Moment) -> Text {
   // A request that was made from part of the log could ask for pieces that have arrived.
   @poll()
   if @reading is not :up_to_date { fail Refusal.log_is_unread }
-  @check_apart_from_log(@request_file)
-
   items = request.items(@watch)
-  io.save(@request_file, request.text(items, now))
+  text = request.text(items, now)
+
+  // These come last, to leave a rotation the least time to put a log there.
+  @check_apart_from_log(@request_file)
+  check_replaceable(@request_file)
+  io.save(@request_file, text)
   request.summary(items)
 }
 
@@ -95,7 +99,7 @@ pub fn App.save_request(edit self, now: Moment) -> Text {
 fn App.check_apart_from_log(self, path: Path) {
   (target, log) = (io.stat(path), io.stat(@log))
   if target is some(file) {
-    if @follower.is_reading(file) or log?.is_same_file(file) == true { fail Refusal.is_the_log }
+    if @follower.has_followed(file) or log?.is_same_file(file) == true { fail Refusal.is_the_log }
   }
 
   // This compares paths that lead to nothing too, but it doesn't follow a link to nothing.
@@ -103,6 +107,16 @@ fn App.check_apart_from_log(self, path: Path) {
   if target is none and log is none and (is_link(path) or is_link(@log)) {
     fail Refusal.may_be_the_log
   }
+}
+
+// Fails unless `path` leads to nothing, to an empty file or to an earlier request.
+fn check_replaceable(path: Path) {
+  found = io.stat(path) else return
+  if found.kind is not :file { fail Refusal.not_a_request }
+
+  var start = List<u8>()
+  is_empty = not io.open(path).read_more(0, edit start)
+  if not (is_empty or start.starts_with(request.heading)) { fail Refusal.not_a_request }
 }
 
 fn is_link(path: Path) -> Bool {

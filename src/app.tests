@@ -74,7 +74,7 @@ test "a save changes no file but an empty one or an earlier request" (parts: Scr
   before = copy Fs.files
   var state = App.new("log", "request")
   summary = some(state.save_request(start)) catch _ { none }
-  if held.is_empty() or held.lines()[0].starts_with("# resend request") {
+  if held.is_empty() or held.starts_with("# resend request") {
     expect summary is not none
     expect pieces_asked(io.read_text("request")) == ["a v1 2/3", "a v1 3/3"]
   } else {

@@ -11,8 +11,8 @@ type Place { at: Int = 0, tail: List<u8> = [], unfinished: List<u8> = [], line_c
   claim not @unfinished.has('\n')
 
 // The first of `files` is being read. The others have had the log's name since, and are held open
-// in case they're moved aside too.
-pub type Follower { files: List<io.File>, place: Place }
+// in case they're moved aside too. `closed` has those that were let go, as they last were.
+pub type Follower { files: List<io.File>, place: Place, closed: List<system.Stat> = [] }
 
 pub fn Follower.new() -> Follower { Follower { files: [], place: Place {} } }
 
@@ -31,7 +31,7 @@ pub fn Follower.read_chunk(edit self, path: Path, handle: fn(Size, [u8])) -> Boo
   if @place.advance(@files[0], handle) { return true }
   if not is_replaced { return false }
 
-  _ = @files.remove(0)
+  @close(0)
   @place = Place {}
   true
 }
@@ -48,11 +48,21 @@ fn Follower.open_if_new(edit self, path: Path) {
 
   // An idle link's logs would pile up, so one that's still empty after two rotations is let go.
   stale = @files.size - 3
-  if stale > 0 and @files[stale].size() == 0 { _ = @files.remove(stale) }
+  if stale > 0 and @files[stale].size() == 0 { @close(stale) }
 }
 
-// Whether this is one of the files that are open, whatever it's called by now.
-pub fn Follower.is_reading(self, stat: system.Stat) -> Bool {
+fn Follower.close(edit self, index: Size) {
+  @closed.push(@files[index].stat())
+  _ = @files.remove(index)
+}
+
+// Whether this file is the log or once was, whatever it's called by now. A closed file has to match
+// in size and time too, since a new file may be given its identity once it's deleted.
+pub fn Follower.has_followed(self, stat: system.Stat) -> Bool {
+  @is_reading(stat) or @closed.has(stat)
+}
+
+fn Follower.is_reading(self, stat: system.Stat) -> Bool {
   for file in @files {
     if stat.is_same_file(file.stat()) { return true }
   }

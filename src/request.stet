@@ -5,6 +5,9 @@ import ./arrival { Edition }
 import ./holes { Hole }
 import ./watch { Watch }
 
+// Every request begins with this, which is how a save knows an earlier one.
+pub const heading = "# resend request"
+
 pub data Item { edition: Edition, holes: List<Hole> }
 
 pub spec fn asks_for(items: [Item], edition: Edition, piece: Int) -> Bool {
@@ -74,7 +77,7 @@ pub fn text(items: [Item], now: Moment) -> Text {
     }
   }
 
-  var lines = "# resend request, {now}"
+  var lines = "{heading}, {now}"
   proof parts_one(lines, '\n')
   for done, item in items {
     invariant every edition: Edition {

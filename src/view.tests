@@ -80,11 +80,12 @@ test "s saves a request that takes in the log's very last line" {
 
 test "a save that fails says so, and keeps the earlier request" {
   append(log_of(["a v1 1/5"]))
-  io.save("request", "earlier")
+  earlier = "# resend request, earlier"
+  io.save("request", earlier)
   var desk = Desk.new()
   Fs.free_bytes = 0
   expect desk.press("s").contains("Not saved: request: ")
-  expect io.read_text("request") == "earlier"
+  expect io.read_text("request") == earlier
 }
 
 test "a save leaves a rotated log or a note as it is, and says why" {
