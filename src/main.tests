@@ -58,3 +58,13 @@ test "the request never overwrites the log" {
   expect main() == 0 and io.read_text("receiver.log") == log
   expect Stdout.out.contains("overwrite the log")
 }
+
+test "pieces that are only in a rotated log aren't requested after a restart" {
+  run_as_written()
+  Env.arguments = ["log", "log.1"]
+  io.save("log.1", List.filled_by(990, i => log_of(["a v1 {i + 1}/1000"], i)).join(""))
+  io.save("log", log_of(["a v1 1000/1000"], 990))
+  Stdin.after(1s, "sq")
+  expect main() == 0 and Stdout.out.contains("991/1000")
+  expect io.read_text("resend-request.txt").lines()[1] == "a v1 991-999/1000"
+}
