@@ -1,8 +1,9 @@
 // These tests run the real main on a fake terminal. Time is simulated, so waiting takes no time.
+import random
 import sockets { FakeSignals }
 import system { FakeDisk, FakeEnv, FakeLog, FakeStdin, FakeStdout }
 import unix { FakeTerminal }
-import ./logs { log_of }
+import ./logs { log_of, pieces_asked }
 
 with Env = FakeEnv { vars: Map(), arguments: ["receiver.log"] },
   Fs, Disk, FileInfo, FileControl = FakeDisk.new(),
@@ -67,4 +68,32 @@ test "pieces that are only in a rotated log aren't requested after a restart" {
   Stdin.after(1s, "sq")
   expect main() == 0 and Stdout.out.contains("991/1000")
   expect io.read_text("resend-request.txt").lines()[1] == "a v1 991-999/1000"
+}
+
+type Piece = Int where 1 <= it <= 12
+type Pieces = List<Piece> where it.size <= 5
+type History = List<Pieces> where 1 <= it.size <= 4
+
+test "the request asks for just the pieces that no named log has" (history: History, seed: u32) {
+  run_as_written()
+  var rng = random.new(seed), older = List<Text>()
+  for age, pieces in history {
+    // The logs' times may be in any order, and each may end in the middle of a line.
+    lines = pieces.map(piece => log_of(["a v1 {piece}/12"], rng.below(100))).join("")
+    torn = log_of(["a v1 {1 + rng.below(12)}/12"])
+    end = if pieces.is_empty() { 0 } else { rng.below(torn.size) }
+    io.save("log.{age}", lines + torn[..end])
+    for _ in 0..rng.below(2) + min(age, 1) { older.push("log.{age}") }
+  }
+
+  rng.shuffle(edit older)
+  Env.arguments = ["log.0"]
+  Env.arguments.append(older)
+  Stdin.after(1s, "sq")
+  expect main() == 0
+
+  arrived = history.flat_map(pieces => copy pieces)
+  lacking = List.filled_by(12, i => i + 1).filter(piece => not arrived.any(had => had == piece))
+  expect pieces_asked(io.read_text("resend-request.txt"))
+    == if arrived.is_empty() { [] } else { lacking.map(piece => "a v1 {piece}/12") }
 }
