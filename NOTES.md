@@ -5,7 +5,6 @@
 - **Does the receiver ever put a newline after a line that it didn't finish?** Lines have no checksum, so `1/12` that's cut to `1/1` and then ended looks sound. It's found out by the longer total on the file's other lines. So it still passes for an edition until one of those arrives, or if two lines are cut to the same total, or one is read twice. An end mark on each line would close that, if the receiver can write one.
 - **What does the sender's side want in a resend request?** The spec only says that it's compact and exact. It's plain text, with a line of ranges for each unfinished edition. Its reader mustn't trim a line before it looks for `#`, or it would drop a file such as `#notes#`.
 - **Should a request ask for an edition that a newer one has replaced?** The log can't show whether anyone still needs it, so the request includes it.
-- **Should progress outlive a rotation and a restart?** Only the current log is read at a start, so pieces that are only in a rotated log are then shown as missing, and requested. The program could take older logs too, or save what it has read.
 - **Whose repeat allows a countdown?** Here it's the loop's: once one file has come round again, every file gets a countdown, even one that has been heard only once.
 - **Does the sender send each file's pieces in ascending order, at a fairly even pace?** The countdowns assume so, since a piece that has never arrived has no time of its own to go by. Progress and the request don't depend on it.
 - **Is each file sent once in a lap?** The largest live file times the loop, so a small index may be sent more often, at even intervals. If the largest is sent twice, the others count down to a chance that doesn't come in every second half lap. If an outage hides its second pass, the loop reads too long until its next, or for three of those long laps if it has left. If every file goes just once, the shortest lap could time the loop, which would mend that.
@@ -13,7 +12,7 @@
 ## Rules that must always hold
 1. A file is called complete only when every piece of one edition has arrived. Pieces of different editions never add up.
 2. A piece that arrives again never advances progress.
-3. The resend request asks for every missing piece, and for nothing else.
+3. The resend request asks for every missing piece, and for nothing else. A piece that's on a sound line of any named log is never requested.
 4. No countdown appears before a repeat has been seen.
 5. A damaged or half-written line of the log never counts as a piece.
 6. A save never changes a log, or a file that holds anything but an earlier request.
@@ -22,10 +21,12 @@
 - An edition is a file's name, its tag and its total together. A line with another total gets a row of its own.
 - A row reads "cut short" while just one line has named it, and its total is the first digits of another total for that name and tag. It's neither complete nor requested. Such a total never replaces the longer one.
 - A file of which no piece has arrived is unknown, so it's neither listed nor requested.
-- A line counts only once its newline is written. A damaged line is skipped, and the screen shows how many were, and why the last was.
-- The log is read from its first line at each start, and nothing else is remembered. It has to be a plain file. If it's missing or unreadable, the screen says so and keeps trying.
+- A line counts only once its newline is written. A damaged line is skipped, and the screen shows how many were, and why the last was, with its log's name if that's an older one.
+- The live log has to be a plain file. If it's missing or unreadable, the screen shows what the older logs have, says so and keeps trying.
+- An older log stays open until the program quits, so lines that are added to it still count, even once it's renamed. If it's deleted, its space isn't freed until then.
+- An older log whose only line for a piece lacks its newline has no sound line, so the program doesn't start.
 - When the log is rotated or emptied, the pieces that were already read still count, until the program quits. Lines that are wiped before they're read are lost, and so is a line that a rotation cuts in two, or a log that comes and goes between two looks, which are 200 ms apart. Zero bytes at the start of the log are ignored.
-- A save replaces the earlier request whole, even when nothing is missing. It's refused while the log hasn't been read to its end, and if the request's file is the log. That's both the log's name and any file that has been followed under it, even an empty one.
+- A save replaces the earlier request whole, even when nothing is missing. It's refused until every log has been read to its end, and if the request's file is a log. That's both a name on the command line and any file that has been read under it, even an empty one.
 - A request that an editor has put a byte-order mark in front of isn't replaced.
 - While neither the log nor the request exists, and one of their names is a link, a save is refused, since the two may lead to one place.
 - Only a repeat that shows the loop going round starts the countdowns. A piece that's said twice in a row, a copy within a second, and a file of one piece don't.

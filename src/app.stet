@@ -3,6 +3,7 @@ import file_details
 import io
 import ./arrival { Arrival, Damage, Edition }
 import ./follower { Follower }
+import ./older { OlderLog }
 import ./request
 import ./watch { Watch }
 
@@ -11,8 +12,9 @@ const chunks_per_poll = 16
 
 pub type Reading = behind | up_to_date | stuck(io.Error)
 
-// The lines that were skipped, and what was wrong with the last of them.
-pub data Skipped { count: Size, line_number: Size, damage: Damage }
+// The lines that were skipped, and what was wrong with the last of them. `older_log` is none if
+// that was in the live log.
+pub data Skipped { count: Size, older_log: Text?, line_number: Size, damage: Damage }
 
 pub table Refusal | message: Str {
   log_is_unread   | "the log hasn't been read to its end"
@@ -28,31 +30,67 @@ pub type App {
   pub readonly reading: Reading = :behind,
   pub readonly skipped: Skipped? = none,
   follower: Follower,
+  // As they were given, and as they're read: each file once, oldest first.
+  older_names: List<Path> = [],
+  older_logs: List<OlderLog> = [],
 }
 
 pub fn App.new(log: Path, request_file: Path) -> App {
   App { log, request_file, watch: Watch.new(), follower: Follower.new() }
 }
 
-// Takes in some of what has been added to the log.
-pub fn App.poll(edit self) {
-  @reading = :behind
-  for _ in 0..chunks_per_poll {
-    has_more = @follower.read_chunk(@log, (number, line) => {
-      record_line(edit @watch, edit @skipped, number, line)
-    }) catch e {
-      @reading = :stuck(e)
-      return
-    }
-
-    if not has_more {
-      @reading = :up_to_date
-      return
-    }
-  }
+// Fails if one of the older logs can't be used.
+pub fn App.with_older_logs(log: Path, take older_names: List<Path>, request_file: Path) -> App {
+  var state = App.new(log, request_file)
+  state.hold_live_log()
+  state.older_logs = older.open_all(older_names, log)
+  state.older_names = older_names
+  state
 }
 
-fn record_line(edit watch: Watch, edit skipped: Skipped?, line_number: Size, line: [u8]) {
+// The live log may be rotated while it waits for the older ones to be read. If it can't be opened,
+// that's reported when its turn comes.
+fn App.hold_live_log(edit self) {
+  @follower.open_if_new(@log) catch _ {}
+}
+
+// Takes in some of what has been added to the logs.
+pub fn App.poll(edit self) {
+  @reading = (if @catch_up() { Reading.up_to_date } else { :behind }) catch e { :stuck(e) }
+  if @reading is not :up_to_date and not @older_logs.is_empty() { @hold_live_log() }
+}
+
+// Reads each log in turn, with the live one last, and returns true if it reached the end of that.
+fn App.catch_up(edit self) -> Bool {
+  var chunks = 0
+  for edit log in @older_logs {
+    name = log.path.display()
+    while log.read_chunk((number, line) => {
+      record_line(edit @watch, edit @skipped, name, number, line)
+    }) {
+      chunks += 1
+      if chunks == chunks_per_poll { return false }
+    }
+  }
+
+  for _ in chunks..chunks_per_poll {
+    has_more = @follower.read_chunk(@log, (number, line) => {
+      record_line(edit @watch, edit @skipped, none, number, line)
+    })
+
+    if not has_more { return true }
+  }
+
+  false
+}
+
+fn record_line(
+  edit watch: Watch,
+  edit skipped: Skipped?,
+  older_log: Str?,
+  line_number: Size,
+  line: [u8],
+) {
   // A sound line adds its own piece, and any other line changes nothing in the watch.
   claim every heard: Arrival {
     if arrival.spells(line, heard) { watch.has_gained(old watch, heard) }
@@ -61,7 +99,7 @@ fn record_line(edit watch: Watch, edit skipped: Skipped?, line_number: Size, lin
   claim (any heard: Arrival { arrival.spells(line, heard) }) or identical(watch, old watch)
 
   parsed = arrival.parse(line) catch damage {
-    skipped = Skipped { count: (skipped?.count else 0) + 1, line_number, damage }
+    skipped = Skipped { count: (skipped?.count else 0) + 1, older_log, line_number, damage }
     return
   }
 
@@ -72,7 +110,7 @@ fn record_line(edit watch: Watch, edit skipped: Skipped?, line_number: Size, lin
 pub fn App.save_request(edit self, now: Moment) -> Text {
   claim if succeeds { io.save(@request_file) returned _ }
 
-  // The text that's saved asks for exactly what's missing, once the log has been read to its end.
+  // The text that's saved asks for exactly what's missing, once the logs have been read to the end.
   claim every io.save(_, saved, _) returned _ {
     @reading is :up_to_date and every edition: Edition {
       every piece: Int {
@@ -94,16 +132,23 @@ pub fn App.save_request(edit self, now: Moment) -> Text {
   request.summary(items)
 }
 
-// Fails if a save to `path` could change the log. While that's being rotated, it's both the file
-// that was moved aside and the name that this left free.
+// Fails if a save to `path` could change a log. Once that's been rotated, it's both the file that
+// was moved aside and the name that this left free.
 fn App.check_apart_from_log(self, path: Path) {
   (target, log) = (io.stat(path), io.stat(@log))
   if target is some(file) {
     if @follower.has_followed(file) or log?.is_same_file(file) == true { fail Refusal.is_the_log }
+    for older_log in @older_logs {
+      if older_log.is_reading(file) { fail Refusal.is_the_log }
+    }
   }
 
   // This compares paths that lead to nothing too, but it doesn't follow a link to nothing.
   if io.is_within(path, @log) { fail Refusal.is_the_log }
+  for name in @older_names {
+    if io.is_within(path, name) { fail Refusal.is_the_log }
+  }
+
   if target is none and log is none and (is_link(path) or is_link(@log)) {
     fail Refusal.may_be_the_log
   }

@@ -113,6 +113,29 @@ test "a save never replaces a log that was followed, whatever it holds and where
   expect io.read_text("request") == held
 }
 
+test "a save never replaces an older log, by any name or link, even if it's empty" {
+  held = ["", "# resend request\n"][each(0..2)]
+  append("log", log_of(["a v1 1/3"]))
+  append("log.1", held)
+  file_details.make_symlink("log.1", "link")
+  file_details.make_hard_link("log.1", "hard_link")
+
+  names: [Path; 4] = ["log.1", "./log.1", "link", "hard_link"]
+  var state = App.with_older_logs("log", [names[each(0..4)]], names[each(0..4)])
+  expect state.save_request(start) fails Refusal.is_the_log
+  expect io.read_text("log.1") == held and io.read_text("hard_link") == held
+}
+
+test "after another rotation, neither an older log nor its name is saved over" {
+  append("log", log_of(["a v1 1/3"]))
+  append("log.1", "")
+  names: [Path; 2] = ["log.1", "log.2"]
+  var state = App.with_older_logs("log", ["log.1"], names[each(0..2)])
+  io.rename("log.1", "log.2")
+  if each(true, false) { append("log.1", "") }
+  expect state.save_request(start) fails Refusal.is_the_log
+}
+
 // What a file holds now, and what it held at the last look.
 data LogFile { now: List<u8> = [], before: List<u8> = [] }
 

@@ -6,9 +6,17 @@ import system
 // wouldn't show that a log had been emptied and had then grown past the same point.
 const tail_bytes = 256
 
-// `tail` is the bytes just before `at`, and `unfinished` is those since the last newline.
-type Place { at: Int = 0, tail: List<u8> = [], unfinished: List<u8> = [], line_count: Size = 0 }
+// How far one file has been read. `tail` is the bytes just before `at`, and `unfinished` is those
+// since the last newline.
+pub type Place {
+  at: Int = 0,
+  tail: List<u8> = [],
+  pub readonly unfinished: List<u8> = [],
+  line_count: Size = 0,
+}
   claim not @unfinished.has('\n')
+
+pub fn Place.new() -> Place { Place {} }
 
 // The first of `files` is being read. The others have had the log's name since, and are held open
 // in case they're moved aside too. `closed` has those that were let go, as they last were.
@@ -36,7 +44,7 @@ pub fn Follower.read_chunk(edit self, path: Path, handle: fn(Size, [u8])) -> Boo
   true
 }
 
-fn Follower.open_if_new(edit self, path: Path) {
+pub fn Follower.open_if_new(edit self, path: Path) {
   if io.stat(path) is some(stat) {
     if stat.kind is not :file { fail io.error(path, :not_file) }
     if @is_reading(stat) { return }
@@ -70,7 +78,7 @@ fn Follower.is_reading(self, stat: system.Stat) -> Bool {
   false
 }
 
-fn Place.advance(edit self, file: io.File, handle: fn(Size, [u8])) -> Bool {
+pub fn Place.advance(edit self, file: io.File, handle: fn(Size, [u8])) -> Bool {
   var chunk = List<u8>()
   has_more = file.read_more(@at, edit chunk)
 

@@ -1,4 +1,4 @@
-// onewaywatch LOG [--request FILE]
+// onewaywatch LOG [OLDER...] [--request FILE]
 //
 // Shows what has arrived over a one-way link, until the operator quits.
 import cli
@@ -7,9 +7,10 @@ import screen_io { ScreenIo }
 import terminal
 import extra/term_ui as ui
 import ./app { App }
+import ./older { NotALog }
 import ./view
 
-// Nothing is written but the request, and that's only after its path was found not to be the log's,
+// Nothing is written but the request, and that's only after its path was found not to be a log's,
 // and to hold nothing but an earlier request.
 claim never uses files except [files.read, io.save]
 
@@ -20,10 +21,11 @@ claim before io.save(path, _, _) inside app.App.save_request {
 // Follows the log of a one-way link's receiver, and shows the holes in each file.
 data Options {
   log: cli.File,
-  request: cli.File?,  // where to save the resend request (default: resend-request.txt)
+  older: List<cli.File>,  // rotated logs, whose pieces count too
+  request: cli.File?,     // where to save the resend request (default: resend-request.txt)
 }
 
-Options is cli.Cli { log as "LOG" }
+Options is cli.Cli { log as "LOG", older as "OLDER" }
 
 // How long the program has to finish after a signal such as SIGTERM.
 const time_to_stop = 5s
@@ -47,7 +49,15 @@ fn run_on_screen(edit state: App) -> ui.Ending {
 fn main() -> u8 {
   options = cli.read<Options>("onewaywatch") catch e { return cli.report(e) }
   request_file: Path = options.request?.path() else "resend-request.txt"
-  var state = App.new(options.log.path(), request_file)
+  older_names = options.older.map(file => file.path())
+  var state = App.with_older_logs(options.log.path(), older_names, request_file) catch e {
+    return match e {
+      io.Error(failure) => io.report(1, "onewaywatch: {failure}")
+      NotALog(file) =>
+        io.report(1, "onewaywatch: {file.name}: it has no sound line. Is it compressed?")
+    }
+  }
+
   state.poll()
   ending = run_on_screen(edit state) catch e {
     return io.report(1, "onewaywatch: can't use the terminal: {e}")

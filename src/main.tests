@@ -1,4 +1,5 @@
 // These tests run the real main on a fake terminal. Time is simulated, so waiting takes no time.
+import file_details
 import random
 import sockets { FakeSignals }
 import system { FakeDisk, FakeEnv, FakeLog, FakeStdin, FakeStdout }
@@ -96,4 +97,37 @@ test "the request asks for just the pieces that no named log has" (history: Hist
   lacking = List.filled_by(12, i => i + 1).filter(piece => not arrived.any(had => had == piece))
   expect pieces_asked(io.read_text("resend-request.txt"))
     == if arrived.is_empty() { [] } else { lacking.map(piece => "a v1 {piece}/12") }
+}
+
+test "it doesn't start if an older log can't be used, and says which and why" {
+  io.save("log", log_of(["a v1 1/3"]))
+  io.save("log.2.gz", [0x1f, 0x8b, 8, 0, 0, 0, 0, 0, 0, 3, 0x33, 0x32, 0x30])
+  io.save("junk", "# a comment\njunk\n\n")
+  io.save("torn", "{Clock.now()} a v1 2/3")
+  io.save("secret", log_of(["a v1 2/3"]))
+  file_details.chmod("secret", 0o200)
+  io.make_folders("folder")
+  file_details.make_pipe("pipe", 0o600)
+
+  (name, reason) = each(
+    ("log.2.gz", "no sound line"),
+    ("junk", "no sound line"),
+    ("torn", "no sound line"),
+    ("log.3", "no such file"),
+    ("secret", "denied"),
+    ("folder", "it's a folder"),
+    ("pipe", "it's a pipe"),
+  )
+  Env.arguments = ["log", name]
+  expect main() == 1 and Stdout.out.is_empty()
+  expect Log.lines.any(line => line.contains(name) and line.contains(reason))
+}
+
+test "an older log may be empty, or have just blank lines and comments" {
+  run_as_written()
+  io.save("log", log_of(["a v1 1/3"]))
+  io.save("log.1", each("", "\n \r\n# a comment\n", "# an unfinished comment", "\0\0\0"))
+  Env.arguments = ["log", "log.1"]
+  Stdin.after(1s, "sq")
+  expect main() == 0 and Fs.files["resend-request.txt"].contains("\na v1 2-3/3\n")
 }

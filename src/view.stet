@@ -251,7 +251,8 @@ fn log_troubles(state: App) {
 
   if state.skipped is some(skipped) {
     lines = skipped.count.with_noun("line", "lines")
-    text = "Skipped {lines}. Line {skipped.line_number}: {skipped.damage.message}"
+    of_log = if skipped.older_log is some(name) { " of {name}" } else { "" }
+    text = "Skipped {lines}. Line {skipped.line_number}{of_log}: {skipped.damage.message}"
     ui.label(text, style: look.warning)
   }
 }

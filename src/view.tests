@@ -1,4 +1,5 @@
 // A Session runs the view with no terminal.
+import file_details
 import io
 import random
 import system { FakeDisk }
@@ -9,8 +10,9 @@ with Fs, Disk, FileInfo, FileControl = FakeDisk.new()
 // The program as the operator meets it.
 type Desk { state: App, cursor: Cursor = Cursor {}, session: ui.Session, now: Moment = start }
 
-fn Desk.new(size: (Int, Int) = (80, 24)) -> Desk {
-  var desk = Desk { state: App.new("log", "request"), session: ui.Session.new(size, theme) }
+fn Desk.new(size: (Int, Int) = (80, 24), older: [Path] = []) -> Desk {
+  state = App.with_older_logs("log", older, "request")
+  var desk = Desk { state, session: ui.Session.new(size, theme) }
   desk.state.poll()
   _ = desk.screen()
   desk
@@ -468,4 +470,105 @@ test "a line that's cut anywhere and then ended does no more harm than if it wer
   expect complete == true_complete
   expect asked == true_asked
   expect rows.filter(row => not row.ends_with(" cut short")) == true_rows
+}
+
+// Presses s, and returns the request without its comments.
+fn Desk.request(edit self) -> List<Text> {
+  expect @press("s").contains("Saved a request")
+  io.read_text("request").lines().filter(line => not line.starts_with("#")).map(line => copy line)
+}
+
+test "older logs are read oldest first, and a skipped line is traced to its log" {
+  io.save("log.2", log_of(["a v1 1/3"], -1200))
+  io.save("log.1", log_of(["a v2 1/3"], -600) + "junk\n")
+  append(log_of(["a v2 2/3"]))
+  var desk =
+    Desk.new(older: if each(true, false) { ["log.1", "log.2"] } else { ["log.2", "log.1"] })
+  expect desk.listed_files() == ["a v1 1/3 replaced", "a v2 2/3 learning"]
+  expect desk.screen().contains("Skipped 1 line. Line 2 of log.1: expected TIME")
+  expect desk.request() == ["a v1 2-3/3", "a v2 3/3"]
+
+  append("junk\n")
+  desk.wait(1s)
+  expect desk.screen().contains("Skipped 2 lines. Line 2: expected TIME")
+}
+
+test "the first sound line dates a log, ties go in the order given, and the live log is last" {
+  io.save("x", "# {start - 1h} x v1 1/1\n{start - 1h} x v1 2/1\n" + log_of(["x v1 1/1"]))
+  io.save("y", log_of(["y v1 1/1"]) + log_of(["y v1 1/1"], -60))
+  io.save("z", log_of(["z v1 1/1"], -1) + log_of(["z v1 1/1"], 1))
+  append(log_of(["w v1 1/1"], -9))
+  (older, order) = each((["x", "y", "z"], "zxyw"), (["y", "z", "x", "y"], "zyxw"))
+  var desk = Desk.new(older: older.map(name => "./{name}"))
+  expect desk.listed_files().map(row => row[..1]).join("") == order
+}
+
+test "a log that's named twice, by any name or link, is read once" {
+  io.save("log.1", log_of(["a v1 1/3"], -20) + log_of(["a v1 2/3"], -10) + "junk\n")
+  append(log_of(["b v1 1/2"]) + "junk\n")
+  file_details.make_symlink("log.1", "link.1")
+  file_details.make_hard_link("log.1", "hard.1")
+  file_details.make_symlink("log", "link")
+  file_details.make_hard_link("log", "hard")
+
+  var desk = Desk.new(older: ["log.1", "./log.1", "log", "link.1", "hard.1", "link", "hard"])
+  expect desk.listed_files() == ["a v1 2/3 learning", "b v1 1/2 learning"]
+  expect desk.screen().contains("Skipped 2 lines. Line 2: ")
+  expect desk.screen().contains(" 0 repeats") and desk.press(down).contains(" 0 repeats")
+}
+
+test "an older log's last line needs its newline, and isn't joined to the next log's first" {
+  io.save("log.1", log_of(["a v1 1/12"], -2) + "{start - 1s} a v1 2/12")
+  append(log_of(["a v1 3/12"]))
+  var desk = Desk.new(older: ["log.1"])
+  expect desk.listed_files() == ["a v1 2/12 learning"] and not desk.screen().contains("Skipped")
+  expect desk.request() == ["a v1 2,4-12/12"]
+}
+
+test "a lap is timed across a rotation" {
+  io.save(
+    "log.1",
+    log_of(["a v1 1/4"], -55) + log_of(["a v1 2/4"], -45) + log_of(["a v1 4/4"], -25),
+  )
+  append(log_of(["a v1 1/4"], -15) + log_of(["a v1 2/4"], -5))
+  var desk = Desk.new(older: ["log.1"])
+  expect desk.screen().contains("Loop of 0:40")
+  expect desk.listed_files() == ["a v1 3/4 0:05 0:05"]
+}
+
+test "older logs are shown while the live one is missing, but nothing is saved" {
+  io.save("log.1", log_of(["a v1 1/3"]))
+  var desk = Desk.new(older: ["log.1", "./log"])
+  expect desk.listed_files() == ["a v1 1/3 learning"]
+  expect desk.screen().contains("Waiting for the log: log: no such file or folder")
+  expect desk.press("s").contains("Not saved: the log hasn't been read to its end")
+
+  append(log_of(["a v1 2/3"], 1))
+  expect desk.request() == ["a v1 3/3"]
+}
+
+test "a save waits for a long older log, and rotations meanwhile lose nothing" {
+  io.save(
+    "log.1",
+    log_of(["a v1 1/5"]) + "#{"-".repeat(999)}\n".repeat(14_000) + log_of(["a v1 2/5"]),
+  )
+  append(log_of(["a v1 3/5"]))
+  var desk = Desk.new(older: ["log.1"])
+  io.rename("log.1", "log.3")
+  io.rename("log", "log.2")
+  append(log_of(["a v1 4/5"]))
+  expect desk.press("s").contains("Not saved: the log hasn't been read to its end")
+
+  io.rename("log", "log.1")
+  append("")
+  while desk.screen().contains("Reading the log") { desk.wait(1ms) }
+  expect desk.request() == ["a v1 5/5"]
+}
+
+test "a piece that's added to an older log after the start isn't requested" {
+  io.save("log.1", log_of(["a v1 1/4"], -9))
+  append(each("", log_of(["a v1 1/4"])))
+  var desk = Desk.new(older: ["log.1"])
+  io.append_lines("log.1", log_of(["a v1 2/4"], -8))
+  expect desk.request() == ["a v1 3-4/4"]
 }

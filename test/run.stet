@@ -71,6 +71,41 @@ fn follow_large_log(terminal: net.Conn, edit screen: tui.Pane) {
   }
 }
 
+// Rotates that log and restarts, with a link among the older logs, and then with one of them where
+// the request goes.
+fn restart_after_rotation(program: exec.Command) {
+  earlier_request = io.read_text(request_file)
+  io.make_folders("archive")
+  io.rename("receiver.log", "archive/first")
+  file_details.make_symlink("archive/first", "receiver.log.1")
+  io.save("receiver.log.2", "")
+  io.save("receiver.log", "{Clock.now()} gcc.tar v1 2/3\n")
+
+  command: exec.Command = "{program} receiver.log receiver.log.1 receiver.log.2 archive/first"
+  run(command, (terminal, edit screen) => {
+    wait_for(terminal, edit screen, "3/3")
+    terminal.add("s".bytes)
+    wait_for(terminal, edit screen, "Saved a request for 500000 pieces of 1 file")
+  })
+
+  if io.read_text(request_file).lines()[1] != earlier_request.lines()[2] {
+    panic("the request is wrong after a restart")
+  }
+
+  io.save(request_file, "")
+  expect_refusal("{program} receiver.log ./resend-request.txt", "overwrite the log")
+  io.rename("archive/first", request_file)
+  expect_refusal("{program} receiver.log", "isn't a request")
+}
+
+fn expect_refusal(command: exec.Command, reason: Str) {
+  run(command, (terminal, edit screen) => {
+    wait_for(terminal, edit screen, "1/3")
+    terminal.add("s".bytes)
+    wait_for(terminal, edit screen, reason)
+  })
+}
+
 // The program is given `operand`, which leads to `log`, and that's then moved to `moved_to`.
 data Rotation { operand: Path, log: Path, moved_to: Path, answer: Text }
 
@@ -107,6 +142,7 @@ fn main() {
   program = settings.program("PROGRAM") else panic("PROGRAM isn't set")
   io.append_lines("receiver.log", "{Clock.now()} gcc.tar v1 1/3\n")
   run("{program} receiver.log", (terminal, edit screen) => follow_large_log(terminal, edit screen))
+  restart_after_rotation(program)
   io.remove(request_file)
 
   for rotation in rotations() {
