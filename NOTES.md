@@ -11,7 +11,7 @@
 
 ## Rules that must always hold
 1. A file is called complete only when every piece of one edition has arrived. Pieces of different editions never add up.
-2. A piece that arrives again never advances progress.
+2. A piece that arrives again never advances progress. Naming a log twice, or naming a copy of it, adds no progress and starts no countdown.
 3. The resend request asks for every missing piece, and for nothing else. A piece that's on a sound line of any named log is never requested.
 4. No countdown appears before a repeat has been seen.
 5. A damaged or half-written line of the log never counts as a piece.
@@ -24,6 +24,7 @@
 - A line counts only once its newline is written. A damaged line is skipped, and the screen shows how many were, and why the last was, with its log's name if that's an older one.
 - The live log has to be a plain file. If it's missing or unreadable, the screen shows what the older logs have, says so and keeps trying.
 - An older log stays open until the program quits, so lines that are added to it still count, even once it's renamed. If it's deleted, its space isn't freed until then.
+- Once an older log is named, logs that begin with the same sound line are taken for copies of one, and the lines that they share aren't counted as repeats. Damaged lines are counted in each. A file that holds a later part of another log isn't known for a copy, so its lines are repeats.
 - An older log whose only line for a piece lacks its newline has no sound line, so the program doesn't start.
 - When the log is rotated or emptied, the pieces that were already read still count, until the program quits. Lines that are wiped before they're read are lost, and so is a line that a rotation cuts in two, or a log that comes and goes between two looks, which are 200 ms apart. Zero bytes at the start of the log are ignored.
 - A save replaces the earlier request whole, even when nothing is missing. It's refused until every log has been read to its end, and if the request's file is a log. That's both a name on the command line and any file that has been read under it, even an empty one.

@@ -2,6 +2,7 @@
 import file_details
 import io
 import ./arrival { Arrival, Damage, Edition }
+import ./copies { Copies }
 import ./follower { Follower }
 import ./older { OlderLog }
 import ./request
@@ -12,9 +13,9 @@ const chunks_per_poll = 16
 
 pub type Reading = behind | up_to_date | stuck(io.Error)
 
-// The lines that were skipped, and what was wrong with the last of them. `older_log` is none if
-// that was in the live log.
-pub data Skipped { count: Size, older_log: Text?, line_number: Size, damage: Damage }
+// The lines that were skipped, and what was wrong with the last of them. Logs are numbered from 0
+// in the order that they're read, so the live one comes last.
+pub data Skipped { count: Size, log: Size, line_number: Size, damage: Damage }
 
 pub table Refusal | message: Str {
   log_is_unread   | "the log hasn't been read to its end"
@@ -33,6 +34,8 @@ pub type App {
   // As they were given, and as they're read: each file once, oldest first.
   older_names: List<Path> = [],
   older_logs: List<OlderLog> = [],
+  // It's none if the live log is the only one.
+  copies: Copies? = none,
 }
 
 pub fn App.new(log: Path, request_file: Path) -> App {
@@ -45,6 +48,7 @@ pub fn App.with_older_logs(log: Path, take older_names: List<Path>, request_file
   state.hold_live_log()
   state.older_logs = older.open_all(older_names, log)
   state.older_names = older_names
+  if not state.older_logs.is_empty() { state.copies = Copies.new() }
   state
 }
 
@@ -53,6 +57,9 @@ pub fn App.with_older_logs(log: Path, take older_names: List<Path>, request_file
 fn App.hold_live_log(edit self) {
   @follower.open_if_new(@log) catch _ {}
 }
+
+// Returns none for the live log's number.
+pub fn App.older_log_name(self, log: Size) -> Text? { @older_logs.get(log)?.path.display() }
 
 // Takes in some of what has been added to the logs.
 pub fn App.poll(edit self) {
@@ -63,10 +70,9 @@ pub fn App.poll(edit self) {
 // Reads each log in turn, with the live one last, and returns true if it reached the end of that.
 fn App.catch_up(edit self) -> Bool {
   var chunks = 0
-  for edit log in @older_logs {
-    name = log.path.display()
+  for index, edit log in @older_logs {
     while log.read_chunk((number, line) => {
-      record_line(edit @watch, edit @skipped, name, number, line)
+      record_line(edit @watch, edit @skipped, edit @copies, index, number, line)
     }) {
       chunks += 1
       if chunks == chunks_per_poll { return false }
@@ -75,7 +81,7 @@ fn App.catch_up(edit self) -> Bool {
 
   for _ in chunks..chunks_per_poll {
     has_more = @follower.read_chunk(@log, (number, line) => {
-      record_line(edit @watch, edit @skipped, none, number, line)
+      record_line(edit @watch, edit @skipped, edit @copies, @older_logs.size, number, line)
     })
 
     if not has_more { return true }
@@ -87,7 +93,8 @@ fn App.catch_up(edit self) -> Bool {
 fn record_line(
   edit watch: Watch,
   edit skipped: Skipped?,
-  older_log: Str?,
+  edit copies: Copies?,
+  log: Size,
   line_number: Size,
   line: [u8],
 ) {
@@ -98,12 +105,17 @@ fn record_line(
 
   claim (any heard: Arrival { arrival.spells(line, heard) }) or identical(watch, old watch)
 
+  if line_number == 1 and edit copies is some(known) { known.restart(log) }
   parsed = arrival.parse(line) catch damage {
-    skipped = Skipped { count: (skipped?.count else 0) + 1, older_log, line_number, damage }
+    skipped = Skipped { count: (skipped?.count else 0) + 1, log, line_number, damage }
     return
   }
 
-  if parsed is some(piece) { watch.record(piece) }
+  piece = parsed else return
+
+  // A copy's line isn't a repeat. But even a log that's wrongly taken for a copy loses no piece.
+  if edit copies is some(known) and known.note(log, piece) and watch.has(piece) { return }
+  watch.record(piece)
 }
 
 // Saves the resend request over any earlier one, and returns its summary.

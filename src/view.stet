@@ -251,7 +251,7 @@ fn log_troubles(state: App) {
 
   if state.skipped is some(skipped) {
     lines = skipped.count.with_noun("line", "lines")
-    of_log = if skipped.older_log is some(name) { " of {name}" } else { "" }
+    of_log = if state.older_log_name(skipped.log) is some(name) { " of {name}" } else { "" }
     text = "Skipped {lines}. Line {skipped.line_number}{of_log}: {skipped.damage.message}"
     ui.label(text, style: look.warning)
   }

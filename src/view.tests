@@ -572,3 +572,76 @@ test "a piece that's added to an older log after the start isn't requested" {
   io.append_lines("log.1", log_of(["a v1 2/4"], -8))
   expect desk.request() == ["a v1 3-4/4"]
 }
+
+// Returns all that the operator can see of each edition, and the request.
+fn everything_shown(older: [Path]) -> List<Text> {
+  var desk = Desk.new(older: older), shown = desk.request()
+  for _ in 0..desk.state.watch.transfers.size {
+    shown.push(desk.screen())
+    _ = desk.press(down)
+  }
+
+  shown
+}
+
+test "a copy of a log doesn't complete a cut line, or bring back a replaced edition" {
+  log = log_of(["a v1 1/3", "a v1 2/3", "a v2 1/3", "a v2 2/3", "b v1 1/1", "b v1 2/12"], -8)
+  io.save("log.1", log)
+  io.save("copy", log)
+  append(log_of(["a v2 1/3"], -2))
+  var desk = Desk.new(older: ["log.1", "copy"])
+  expect desk.listed_files()
+    == ["a v1 2/3 replaced", "a v2 2/3 now now", "b v1 1/1 cut short", "b v1 1/12 learning"]
+}
+
+type Lines = Int where 0 <= it <= 24
+
+test "logs that are rotated and copied anywhere show just what the whole log would" (
+  length: Lines,
+  seed: u32,
+) {
+  // Each file's first line is later than the last file's, but the clock is otherwise unsteady.
+  var rng = random.new(seed), files: List<List<Text>> = [[]]
+  for turn in 0..length {
+    is_first = turn == 0 or rng.below(6) == 0
+    if is_first and turn > 0 { files.push([]) }
+    (name, total) = [("a v1", 3), ("a v2", 3), ("b v1", 12), ("b v1", 1)][rng.below(4)]
+    second = (turn - length) * 3 - if is_first { 0 } else { rng.below(3) * rng.below(4) }
+    files[files.size - 1].push(log_of(["{name} {1 + rng.below(min(total, 3))}/{total}"], second))
+  }
+
+  io.save("log", files.map(lines => lines.join("")).join(""))
+  whole = everything_shown([])
+
+  var older = List<Path>()
+  for index, lines in files {
+    path: Path = if index == files.size - 1 { "log" } else { "log.{index}" }
+    io.save(path, lines.join(""))
+    older.push(path)
+    for number in 0..rng.below(3) {
+      io.save("copy.{index}.{number}", lines.first_items(rng.below(lines.size * 2 + 1)).join(""))
+      older.push("copy.{index}.{number}")
+    }
+  }
+
+  rng.shuffle(edit older)
+  expect everything_shown(older) == whole
+}
+
+test "a rotation that copies the log over an older one adds only the lines that weren't read" {
+  io.save("log.1", log_of(["b v1 1/2"], -9))
+  append(log_of(["a v1 1/1", "a v1 2/12"], -3))
+  var desk = Desk.new(older: ["log.1"])
+  append(log_of(["a v1 3/12"], -1))
+  io.open_to_write("log.1").write_at(0, io.read("log"))
+  io.open_to_write("log").resize(0)
+  expect desk.request() == ["b v1 2/2", "a v1 1,4-12/12"]
+  expect desk.listed_files()[1] == "a v1 1/1 cut short"
+}
+
+test "a log that begins like another and then goes its own way loses no piece and no repeat" {
+  io.save("log.1", log_of(["a v1 1/5", "a v1 2/5", "a v1 3/5"], -10))
+  append(log_of(["a v1 1/5"], -10) + log_of(["a v1 4/5"], -8) + log_of(["a v1 1/5"]))
+  var desk = Desk.new(older: ["log.1"])
+  expect desk.request() == ["a v1 5/5"] and desk.screen().contains("Loop of 0:10")
+}

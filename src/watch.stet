@@ -81,6 +81,13 @@ pub fn Watch.new() -> Watch {
   Watch { transfers: Map() }
 }
 
+pub fn Watch.has(self, arrival: Arrival) -> Bool {
+  claim result == @has_piece(arrival.edition, arrival.piece)
+
+  transfer = @transfers.get(arrival.edition) else return false
+  transfer.holes.coverage(arrival.piece, arrival.piece) is :whole
+}
+
 pub fn Watch.record(edit self, arrival: Arrival) {
   claim @has_gained(old self, arrival)
   claim every edition: Edition {
