@@ -157,8 +157,11 @@ fn App.check_apart_from_log(self, path: Path) {
 
   // This compares paths that lead to nothing too, but it doesn't follow a link to nothing.
   if io.is_within(path, @log) { fail Refusal.is_the_log }
+
+  // An older log's folder may have gone since. Its file is still open, so it was checked above.
   for name in @older_names {
-    if io.is_within(path, name) { fail Refusal.is_the_log }
+    is_its_name = io.is_within(path, name) catch _ { false }
+    if is_its_name { fail Refusal.is_the_log }
   }
 
   if target is none and log is none and (is_link(path) or is_link(@log)) {

@@ -136,6 +136,14 @@ test "after another rotation, neither an older log nor its name is saved over" {
   expect state.save_request(start) fails Refusal.is_the_log
 }
 
+test "a request can be saved once an older log's name can't be reached" {
+  append("log", log_of(["a v1 1/3"]))
+  append("log.1", log_of(["a v1 2/3"]))
+  var state = App.with_older_logs("log", ["log.1"], "request")
+  Fs.denied = ["log.1"]
+  expect state.save_request(start) == "1 piece of 1 file"
+}
+
 // What a file holds now, and what it held at the last look.
 data LogFile { now: List<u8> = [], before: List<u8> = [] }
 

@@ -84,6 +84,9 @@ fn restart_after_rotation(program: exec.Command) {
   command: exec.Command = "{program} receiver.log receiver.log.1 receiver.log.2 archive/first"
   run(command, (terminal, edit screen) => {
     wait_for(terminal, edit screen, "3/3")
+
+    // The limits then deny the program these logs' names, which mustn't stop a save.
+    io.rename("archive", "moved")
     terminal.add("s".bytes)
     wait_for(terminal, edit screen, "Saved a request for 500000 pieces of 1 file")
   })
@@ -94,7 +97,7 @@ fn restart_after_rotation(program: exec.Command) {
 
   io.save(request_file, "")
   expect_refusal("{program} receiver.log ./resend-request.txt", "overwrite the log")
-  io.rename("archive/first", request_file)
+  io.rename("moved/first", request_file)
   expect_refusal("{program} receiver.log", "isn't a request")
 }
 
