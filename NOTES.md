@@ -1,13 +1,7 @@
 # Notes
 
 ## Open questions about the spec
-- **What does the receiver's log look like?** The spec doesn't say, so this program defines it: one line for each piece, as `TIME FILE EDITION PIECE/TOTAL`. A receiver that writes something else needs a change to src/arrival.stet alone. So does one whose file names have spaces, since those lines are skipped.
-- **Does the receiver ever put a newline after a line that it didn't finish?** Lines have no checksum, so `1/12` that's cut to `1/1` and then ended looks sound. It's found out by the longer total on the file's other lines. So it still passes for an edition until one of those arrives, or if two lines are cut to the same total, or one is read twice. An end mark on each line would close that, if the receiver can write one.
-- **What does the sender's side want in a resend request?** The spec only says that it's compact and exact. It's plain text, with a line of ranges for each unfinished edition. Its reader mustn't trim a line before it looks for `#`, or it would drop a file such as `#notes#`.
-- **Should a request ask for an edition that a newer one has replaced?** The log can't show whether anyone still needs it, so the request includes it.
-- **Whose repeat allows a countdown?** Here it's the loop's: once one file has come round again, every file gets a countdown, even one that has been heard only once.
-- **Does the sender send each file's pieces in ascending order, at a fairly even pace?** The countdowns assume so, since a piece that has never arrived has no time of its own to go by. Progress and the request don't depend on it.
-- **Is each file sent once in a lap?** The largest live file times the loop, so a small index may be sent more often, at even intervals. If the largest is sent twice, the others count down to a chance that doesn't come in every second half lap. If an outage hides its second pass, the loop reads too long until its next, or for three of those long laps if it has left. If every file goes just once, the shortest lap could time the loop, which would mend that.
+- **Is a file's first line enough to show that it's a request?** A save goes by that alone. So notes that someone has added below the first line of a request are replaced with it, and so is a log that begins with such a line, unless it was named.
 
 ## Rules that must always hold
 1. A file is called complete only when every piece of one edition has arrived. Pieces of different editions never add up.
@@ -23,7 +17,7 @@
 - A file of which no piece has arrived is unknown, so it's neither listed nor requested.
 - A line counts only once its newline is written. A damaged line is skipped, and the screen shows how many were, and why the last was, with its log's name if that's an older one.
 - The live log has to be a plain file. If it's missing or unreadable, the screen shows what the older logs have, says so and keeps trying.
-- An older log stays open until the program quits, so lines that are added to it still count, even once it's renamed. If it's deleted, its space isn't freed until then.
+- An older log stays open until the program quits, so lines that are added to it still count, even once it's renamed. If it's deleted, its space isn't freed until then, and the system's limit on open files is also the limit on older logs.
 - Once an older log is named, logs that begin with the same sound line are taken for copies of one, and the lines that they share aren't counted as repeats. Damaged lines are counted in each. A file that holds a later part of another log isn't known for a copy, so its lines are repeats.
 - An older log whose only line for a piece lacks its newline has no sound line, so the program doesn't start.
 - When the log is rotated or emptied, the pieces that were already read still count, until the program quits. Lines that are wiped before they're read are lost, and so is a line that a rotation cuts in two, or a log that comes and goes between two looks, which are 200 ms apart. Zero bytes at the start of the log are ignored.
