@@ -23,7 +23,8 @@
 - When the log is rotated or emptied, the pieces that were already read still count, until the program quits. Lines that are wiped before they're read are lost, and so is a line that a rotation cuts in two, or a log that comes and goes between two looks, which are 200 ms apart. Zero bytes at the start of the log are ignored.
 - A save replaces the earlier request whole, even when nothing is missing. It's refused until every log has been read to its end, and if the request's file is a log. That's both a name on the command line and any file that has been read under it, even an empty one.
 - A request that an editor has put a byte-order mark in front of isn't replaced.
-- While neither the log nor the request exists, and one of their names is a link, a save is refused, since the two may lead to one place.
+- While neither the live log nor the request exists, and one of their names is a link, a save is refused, since the two may lead to one place.
+- Otherwise a link to nothing doesn't stop a save, since nothing is replaced. The link stays, and the request is made where it leads, even at a name that an older log has left.
 - Only a repeat that shows the loop going round starts the countdowns. A piece that's said twice in a row, a copy within a second, and a file of one piece don't.
 - A lap that becomes shorter, or up to half as long again, is learned at the next repeat. One that grows more has to happen twice, since an outage looks the same.
 - A piece that returns in under four fifths of the time that its file takes doesn't set a lap, since the sender must have restarted. A later restart looks like a shorter loop, and can spoil the countdowns for two laps.

@@ -136,6 +136,17 @@ test "after another rotation, neither an older log nor its name is saved over" {
   expect state.save_request(start) fails Refusal.is_the_log
 }
 
+test "a save through a link to nothing makes a new file, and keeps the link and the older log" {
+  append("log", log_of(["a v1 1/3"]))
+  append("log.1", log_of(["a v1 2/3"]))
+  file_details.make_symlink("log.1", "request")
+  var state = App.with_older_logs("log", ["log.1"], "request")
+  io.rename("log.1", "log.2")
+  expect state.save_request(start) == "1 piece of 1 file"
+  expect pieces_asked(io.read_text("request")) == ["a v1 3/3"]
+  expect is_link("request") and io.read_text("log.2") == log_of(["a v1 2/3"])
+}
+
 test "a request can be saved once an older log's name can't be reached" {
   append("log", log_of(["a v1 1/3"]))
   append("log.1", log_of(["a v1 2/3"]))
