@@ -6,15 +6,19 @@
 ## Rules that must always hold
 1. A file is called complete only when every piece of one edition has arrived. Pieces of different editions never add up.
 2. A piece that arrives again never advances progress. Naming a log twice, or naming a copy of it, adds no progress and starts no countdown.
-3. The resend request asks for every missing piece, and for nothing else. A piece that's on a sound line of any named log is never requested.
+3. The resend request asks for every missing piece, and for nothing else. With a list, those are the missing pieces of the listed editions, heard or not. A piece that's on a sound line of any named log is never requested, unless its edition is listed and reads "cut short", since that line is in doubt.
 4. No countdown appears before a repeat has been seen.
 5. A damaged or half-written line of the log never counts as a piece.
-6. A save never changes a log, or a file that holds anything but an earlier request.
+6. A save never changes a log, the list, or a file that holds anything but an earlier request.
+7. "Delivery complete" appears only when every piece of every listed edition has arrived. No other edition stands in for one.
+8. The delivery has no countdown unless every unfinished listed edition has one, and it's never shorter than any of theirs.
 
 ## Other rules
 - An edition is a file's name, its tag and its total together. A line with another total gets a row of its own.
-- A row reads "cut short" while just one line has named it, and its total is the first digits of another total for that name and tag. It's neither complete nor requested. Such a total never replaces the longer one.
-- A file of which no piece has arrived is unknown, so it's neither listed nor requested.
+- A row reads "cut short" while just one line has named it, and its total is the first digits of another total for that name and tag. It isn't complete. It's requested whole if it's listed, and otherwise not at all. Such a total never replaces the longer one.
+- A file of which no piece has arrived is neither shown nor requested, unless it's listed.
+- An edition that isn't listed has no times beside its holes either. It can still make a listed one read "replaced" or "cut short".
+- A key that chooses a file counts as a choice even if it stays on the top row, as Home does. Esc lets go of the hole, but not of the edition.
 - A line counts only once its newline is written. A damaged line is skipped, and the screen shows how many were, and why the last was, with its log's name if that's an older one.
 - The live log has to be a plain file. If it's missing or unreadable, the screen shows what the older logs have, says so and keeps trying.
 - An older log stays open until the program quits, so lines that are added to it still count, even once it's renamed. If it's deleted, its space isn't freed until then, and the system's limit on open files is also the limit on older logs.
