@@ -1,7 +1,7 @@
 # Notes
 
 ## Open questions about the spec
-- **Is a file's first line enough to show that it's a request?** A save goes by that alone. So notes that someone has added below the first line of a request are replaced with it, and so is a log that begins with such a line, unless it was named.
+None.
 
 ## Rules that must always hold
 1. A file is called complete only when every piece of one edition has arrived. Pieces of different editions never add up.
