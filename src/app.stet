@@ -3,6 +3,7 @@ import file_details
 import io
 import ./arrival { Arrival, Damage, Edition }
 import ./copies { Copies }
+import ./delivery { Delivery }
 import ./follower { Follower }
 import ./older { OlderLog }
 import ./request
@@ -28,6 +29,8 @@ pub type App {
   pub readonly log: Path,
   pub readonly request_file: Path,
   pub readonly watch: Watch,
+  // It's none unless a list was named.
+  pub readonly delivery: Delivery? = none,
   pub readonly reading: Reading = :behind,
   pub readonly skipped: Skipped? = none,
   follower: Follower,
@@ -50,6 +53,12 @@ pub fn App.with_older_logs(log: Path, take older_names: List<Path>, request_file
   state.older_names = older_names
   if not state.older_logs.is_empty() { state.copies = Copies.new() }
   state
+}
+
+// Fails if the list can't be used.
+pub fn App.read_list(edit self, path: Path) {
+  file = file_details.open_regular_file(path)
+  @delivery = delivery.parse(file.read_all())
 }
 
 // The live log may be rotated while it waits for the older ones to be read. If it can't be opened,

@@ -4,7 +4,7 @@
 import time
 
 // Some programs begin each text file with this.
-const byte_order_mark = "\u{feff}"
+pub const byte_order_mark = "\u{feff}"
 
 // A piece's number, or how many pieces an edition has. Pieces are numbered from 1.
 pub type Piece = Int where it >= 1
@@ -90,9 +90,9 @@ pub fn parse(line: [u8]) -> Arrival? {
   Arrival { time: moment, edition: Edition { file, tag, total }, piece }
 }
 
-fn parse_piece(digits: Str) -> Piece? { Piece.of(try digits.parse_digits(10)) }
+pub fn parse_piece(digits: Str) -> Piece? { Piece.of(try digits.parse_digits(10)) }
 
-fn parse_name(word: Str) -> Name? {
+pub fn parse_name(word: Str) -> Name? {
   claim every name: Name { (result == name) == (word == name) }
 
   Name.of(word)

@@ -1,12 +1,14 @@
-// onewaywatch LOG [OLDER...] [--request FILE]
+// onewaywatch LOG [OLDER...] [--expect LIST] [--request FILE]
 //
 // Shows what has arrived over a one-way link, until the operator quits.
 import cli
 import io
 import screen_io { ScreenIo }
+import system
 import terminal
 import extra/term_ui as ui
 import ./app { App }
+import ./delivery { BadList }
 import ./older { NotALog }
 import ./view
 
@@ -22,10 +24,11 @@ claim before io.save(path, _, _) inside app.App.save_request {
 data Options {
   log: cli.File,
   older: List<cli.File>,  // rotated logs, whose pieces count too
+  list: cli.File?,        // the editions that should arrive, as lines of FILE EDITION TOTAL
   request: cli.File?,     // where to save the resend request (default: resend-request.txt)
 }
 
-Options is cli.Cli { log as "LOG", older as "OLDER" }
+Options is cli.Cli { log as "LOG", older as "OLDER", list as "--expect LIST" }
 
 // How long the program has to finish after a signal such as SIGTERM.
 const time_to_stop = 5s
@@ -55,6 +58,16 @@ fn main() -> u8 {
       io.Error(failure) => io.report(1, "onewaywatch: {failure}")
       NotALog(file) =>
         io.report(1, "onewaywatch: {file.name}: it has no sound line. Is it compressed?")
+    }
+  }
+
+  if options.list?.path() is some(list) {
+    state.read_list(list) catch e {
+      return match e {
+        io.Error(failure) => io.report(1, "onewaywatch: {failure}")
+        BadList(reason) =>
+          io.report(1, "onewaywatch: {list.display()}: {system.unquoted_line(reason.text())}")
+      }
     }
   }
 

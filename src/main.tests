@@ -131,3 +131,35 @@ test "an older log may be empty, or have just blank lines and comments" {
   Stdin.after(1s, "sq")
   expect main() == 0 and Fs.files["resend-request.txt"].contains("\na v1 2-3/3\n")
 }
+
+test "it doesn't start if a line of the list is at fault, and says which and why" {
+  (line, reason) = each(
+    ("b v1 0", "expected a total"),
+    ("b v1", "expected FILE EDITION TOTAL"),
+    ("b v1 1-2/4", "expected a total"),
+    ("a v1 4", "an earlier line gives this file and edition another total"),
+  )
+  io.save("wanted", "a v1 3\n{line}\n")
+  Env.arguments = ["log", "--expect", "wanted"]
+  expect main() == 1 and Stdout.out.is_empty()
+  expect Log.lines.any(said => said.contains("onewaywatch: wanted: line 2: {reason}"))
+}
+
+test "it doesn't start if the list can't be read or names nothing" {
+  io.save("comment", "# a v1 3\n")
+  io.save("secret", "a v1 3\n")
+  file_details.chmod("secret", 0o200)
+  io.make_folders("folder")
+  file_details.make_pipe("pipe", 0o600)
+
+  (name, reason) = each(
+    ("comment", "it lists nothing"),
+    ("absent", "no such file"),
+    ("secret", "denied"),
+    ("folder", "it's a folder"),
+    ("pipe", "it's a pipe"),
+  )
+  Env.arguments = ["log", "--expect", name]
+  expect main() == 1 and Stdout.out.is_empty()
+  expect Log.lines.any(line => line.contains(name) and line.contains(reason))
+}

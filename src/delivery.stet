@@ -1,0 +1,59 @@
+// The editions that should arrive. Their list has a line for each:
+//
+//     gcc-13.tar.xz 9f3c2a 240
+import ./arrival { Edition, Name, Piece, byte_order_mark, parse_name, parse_piece }
+
+// The editions are in the list's order.
+pub type Delivery { pub readonly editions: Set<Edition> }
+  claim not @editions.is_empty()
+
+pub table Fault | message: Str {
+  not_text      | "it isn't printable UTF-8"
+  wrong_fields  | "expected FILE EDITION TOTAL"
+  bad_total     | "expected a total of 1 or more, in digits"
+  second_total  | "an earlier line gives this file and edition another total"
+}
+
+pub type BadList = lists_nothing | bad_line(number: Size, fault: Fault)
+
+pub BadList is Shown {
+  fn text(self) -> Text {
+    match self {
+      :lists_nothing => "it lists nothing"
+      :bad_line(number, fault) => "line {number}: {fault.message}"
+    }
+  }
+}
+
+pub fn parse(list: [u8]) -> Delivery {
+  var editions = Set<Edition>(), totals = Map<(Name, Name), Piece>()
+  for index, line in list.split('\n').list() {
+    parsed = parse_line(line) catch fault { fail BadList.bad_line(index + 1, fault) }
+    edition = parsed else continue
+    if totals.get_or_insert((edition.file, edition.tag), edition.total) != edition.total {
+      fail BadList.bad_line(index + 1, :second_total)
+    }
+
+    editions.add(edition)
+  }
+
+  if editions.is_empty() { fail BadList.lists_nothing }
+  Delivery { editions }
+}
+
+// Returns none for a blank line or a comment. Unlike the log's, a comment can't be indented, since
+// that's how a name such as #notes# is written.
+fn parse_line(line: [u8]) -> Edition? {
+  unmarked = line.strip_prefix(byte_order_mark) else line
+  if unmarked.starts_with("#") { return none }
+
+  text = unmarked.utf8() else fail Fault.not_text
+  words = text.words().list()
+  if words.is_empty() { return none }
+
+  [file_word, tag_word, digits] = words else fail Fault.wrong_fields
+  file = parse_name(file_word) else fail Fault.not_text
+  tag = parse_name(tag_word) else fail Fault.not_text
+  total = parse_piece(digits) else fail Fault.bad_total
+  Edition { file, tag, total }
+}
