@@ -1,6 +1,7 @@
 // The running program's state, and what it does with files. It knows nothing about the screen.
 import file_details
 import io
+import system
 import ./arrival { Arrival, Damage, Edition }
 import ./copies { Copies }
 import ./delivery { Delivery }
@@ -22,8 +23,12 @@ pub table Refusal | message: Str {
   log_is_unread   | "the log hasn't been read to its end"
   is_the_log      | "the request would overwrite the log"
   may_be_the_log  | "the log is away, and a link could put the request in its place"
+  is_the_list     | "the request would overwrite the list"
   not_a_request   | "it would overwrite something that isn't a request"
 }
+
+// The file stays open, so that a request can't be given its identity once it's deleted.
+type ListFile { path: Path, file: io.File, stat: system.Stat }
 
 pub type App {
   pub readonly log: Path,
@@ -39,6 +44,7 @@ pub type App {
   older_logs: List<OlderLog> = [],
   // It's none if the live log is the only one.
   copies: Copies? = none,
+  list_file: ListFile? = none,
 }
 
 pub fn App.new(log: Path, request_file: Path) -> App {
@@ -59,6 +65,7 @@ pub fn App.with_older_logs(log: Path, take older_names: List<Path>, request_file
 pub fn App.read_list(edit self, path: Path) {
   file = file_details.open_regular_file(path)
   @delivery = delivery.parse(file.read_all())
+  @list_file = ListFile { path, stat: file.stat(), file }
 }
 
 // The live log may be rotated while it waits for the older ones to be read. If it can't be opened,
@@ -146,6 +153,8 @@ pub fn App.save_request(edit self, now: Moment) -> Text {
   items = request.items(@watch)
   text = request.text(items, now)
 
+  @check_apart_from_list(@request_file)
+
   // These come last, to leave a rotation the least time to put a log there.
   @check_apart_from_log(@request_file)
   check_replaceable(@request_file)
@@ -176,6 +185,17 @@ fn App.check_apart_from_log(self, path: Path) {
   if target is none and log is none and (is_link(path) or is_link(@log)) {
     fail Refusal.may_be_the_log
   }
+}
+
+// Fails if a save to `path` could replace the list. That's both the file that was read and its
+// name, since an editor may have put a new file there.
+fn App.check_apart_from_list(self, path: Path) {
+  list = @list_file else return
+  if io.stat(path)?.is_same_file(list.stat) == true { fail Refusal.is_the_list }
+
+  // The list's folder may have gone since, which mustn't stop a save.
+  is_named = (io.is_same_file(path, list.path) or io.is_within(path, list.path)) catch _ { false }
+  if is_named { fail Refusal.is_the_list }
 }
 
 // Fails unless `path` leads to nothing, to an empty file or to an earlier request.

@@ -155,6 +155,49 @@ test "a request can be saved once an older log's name can't be reached" {
   expect state.save_request(start) == "1 piece of 1 file"
 }
 
+// By its first line, this would pass for a request.
+const list_text = "# resend request\na v1 3\n"
+
+fn app_with_list(list: Path, request_file: Path) -> App {
+  append("log", log_of(["a v1 1/3"]))
+  append("list", list_text)
+  file_details.make_symlink("list", "link")
+  file_details.make_hard_link("list", "hard_link")
+
+  var state = App.new("log", request_file)
+  state.read_list(list)
+  state
+}
+
+test "a save never replaces the list, by any name or link" {
+  names: [Path; 4] = ["list", "./list", "link", "hard_link"]
+  var state = app_with_list(names[each(0..4)], names[each(0..4)])
+  expect state.save_request(start) fails Refusal.is_the_list
+  expect io.read_text("list") == list_text and io.read_text("hard_link") == list_text
+}
+
+test "once an editor has saved the list, neither the old file nor the new one is replaced" {
+  names: [Path; 5] = ["list", "link", "hard_link", "list~", "new_link"]
+  var state = app_with_list("list", names[each(0..5)])
+  io.rename("list", "list~")
+  append("list~", "# old\n")
+  append("list", list_text)
+  file_details.make_hard_link("list", "new_link")
+  expect state.save_request(start) fails Refusal.is_the_list
+}
+
+test "a request doesn't take the name of a list that was moved" {
+  var state = app_with_list("list", "./list")
+  io.rename("list", "list~")
+  expect state.save_request(start) fails Refusal.is_the_list
+}
+
+test "a request can be saved once the list has gone, or can't be reached" {
+  var state = app_with_list("list", "list.request")
+  if each(true, false) { io.remove("list") } else { Fs.denied = ["list"] }
+  for _ in 0..2 { expect state.save_request(start) == "2 pieces of 1 file" }
+}
+
 // What a file holds now, and what it held at the last look.
 data LogFile { now: List<u8> = [], before: List<u8> = [] }
 

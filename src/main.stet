@@ -12,12 +12,14 @@ import ./delivery { BadList }
 import ./older { NotALog }
 import ./view
 
-// Nothing is written but the request, and that's only after its path was found not to be a log's,
-// and to hold nothing but an earlier request.
+// Nothing is written but the request, and that's only after its path was found not to be a log's
+// or the list's, and to hold nothing but an earlier request.
 claim never uses files except [files.read, io.save]
 
 claim before io.save(path, _, _) inside app.App.save_request {
-  app.App.check_apart_from_log(_, path) returned _ and app.check_replaceable(path) returned _
+  app.App.check_apart_from_log(_, path) returned _
+    and app.App.check_apart_from_list(_, path) returned _
+    and app.check_replaceable(path) returned _
 }
 
 // Follows the log of a one-way link's receiver, and shows the holes in each file.
