@@ -142,7 +142,12 @@ pub fn App.save_request(edit self, now: Moment) -> Text {
   claim every io.save(_, saved, _) returned _ {
     @reading is :up_to_date and every edition: Edition {
       every piece: Int {
-        request.text_asks_for(saved, edition, piece) == @watch.is_missing(edition, piece)
+        request.text_asks_for(saved, edition, piece)
+          == if @delivery is some(list) {
+            list.is_missing(@watch, edition, piece)
+          } else {
+            @watch.is_missing(edition, piece)
+          }
       }
     }
   }
@@ -150,7 +155,12 @@ pub fn App.save_request(edit self, now: Moment) -> Text {
   // A request that was made from part of the log could ask for pieces that have arrived.
   @poll()
   if @reading is not :up_to_date { fail Refusal.log_is_unread }
-  items = request.items(@watch)
+  items = if @delivery is some(list) {
+    request.listed_items(@watch, list)
+  } else {
+    request.items(@watch)
+  }
+
   text = request.text(items, now)
 
   @check_apart_from_list(@request_file)

@@ -2,10 +2,18 @@
 //
 //     gcc-13.tar.xz 9f3c2a 240
 import ./arrival { Edition, Name, Piece, byte_order_mark, parse_name, parse_piece }
+import ./watch { Watch }
 
 // The editions are in the list's order.
 pub type Delivery { pub readonly editions: Set<Edition> }
   claim not @editions.is_empty()
+
+// A line that may have been cut short doesn't show that its piece has arrived.
+pub spec fn Delivery.is_missing(self, watch: Watch, edition: Edition, piece: Int) -> Bool {
+  @editions.has(edition)
+    and 1 <= piece <= edition.total
+    and not (watch.believes(edition) and watch.has_piece(edition, piece))
+}
 
 pub table Fault | message: Str {
   not_text      | "it isn't printable UTF-8"

@@ -163,3 +163,26 @@ test "it doesn't start if the list can't be read or names nothing" {
   expect main() == 1 and Stdout.out.is_empty()
   expect Log.lines.any(line => line.contains(name) and line.contains(reason))
 }
+
+const odd_list = "# resend request\n #notes# v1 2"
+
+test "a listed name that begins with # is requested, with a space in front" {
+  run_as_written()
+  io.save("log", "")
+  io.save("list", odd_list)
+  Env.arguments = ["log", "--expect", "list"]
+  Stdin.after(1s, "sq")
+  expect main() == 0 and io.read_text("resend-request.txt").lines()[1] == " #notes# v1 1-2/2"
+}
+
+test "the request never overwrites the list, and the screen says why" {
+  run_as_written()
+  io.save("log", "")
+  io.save("list", odd_list)
+  file_details.make_symlink("list", "link")
+  Env.arguments = ["log", "--expect", "list", "--request", each("./list", "link")]
+  Stdin.after(1s, "s")
+  Stdin.after(2s, "q")
+  expect main() == 0 and io.read_text("list") == odd_list
+  expect Stdout.out.contains("overwrite the list")
+}

@@ -2,6 +2,7 @@
 //
 //     gcc-13.tar.xz 9f3c2a 3,17-25,200/240
 import ./arrival { Edition }
+import ./delivery { Delivery }
 import ./holes { Hole }
 import ./watch { Watch }
 
@@ -27,6 +28,25 @@ pub fn items(watch: Watch) -> List<Item> {
   watch.transfers.filter_map((edition, transfer) => {
     if transfer.holes.is_complete() or watch.is_cut_short(edition, transfer) { return none }
     Item { edition, holes: transfer.holes.list() }
+  })
+}
+
+pub fn listed_items(watch: Watch, list: Delivery) -> List<Item> {
+  // It asks for every piece that's missing from a listed edition, heard or not, and for no other.
+  claim every edition: Edition {
+    every piece: Int {
+      asks_for(result, edition, piece) == list.is_missing(watch, edition, piece)
+    }
+  }
+
+  list.editions.filter_map(edition => {
+    if watch.transfers.get(edition) is some(transfer)
+        and not watch.is_cut_short(edition, transfer) {
+      if transfer.holes.is_complete() { return none }
+      Item { edition, holes: transfer.holes.list() }
+    } else {
+      Item { edition, holes: [Hole { first: 1, last: edition.total }] }
+    }
   })
 }
 

@@ -82,3 +82,30 @@ test "a second line shows that a short total is real, and one long total can't h
   asked = pieces_asked(request_after(["a v1 1/3", each("a v1 1/3", "a v1 2/3"), "a v1 1/30"]))
   expect asked.has("a v1 3/3")
 }
+
+// Returns the request's lines, without its comments.
+fn request_for(list: Str, pieces: [Str]) -> List<Text> {
+  request = text(listed_items(watch_of(pieces), delivery.parse(list)), start)
+  request.lines().filter(line => not line.starts_with("#")).map(line => copy line)
+}
+
+test "a listed edition that hasn't been heard is requested whole" {
+  expect request_for("a v1 3\nb v1 4\nc v1 1\na v1 3", [])
+    == ["a v1 1-3/3", "b v1 1-4/4", "c v1 1/1"]
+  expect request_for("a v1 12", ["a v1 1/1"]) == ["a v1 1-12/12"]
+}
+
+test "with a list, the request has just its unfinished editions, in its order" {
+  expect request_for("a v1 1\nb v1 4\nc v1 2", ["x v1 1/2", "c v1 1/2", "b v1 2/4", "a v1 1/1"])
+    == ["b v1 1,3-4/4", "c v1 2/2"]
+}
+
+test "a listed edition is requested even once it's replaced" {
+  expect request_for("d v2 2", ["d v1 1/2", "d v2 2/2", "d v3 1/2", "d v3 2/2"]) == ["d v2 1/2"]
+}
+
+test "a listed edition whose only line seems cut short is requested whole" {
+  expect request_for("a v1 1", ["a v1 1/1", "a v1 2/12"]) == ["a v1 1/1"]
+  expect request_for("a v1 3", ["a v1 2/3", "a v1 2/30"]) == ["a v1 1-3/3"]
+  expect request_for("a v1 3", ["a v1 2/3", "a v1 2/30", "a v1 2/3"]) == ["a v1 1,3/3"]
+}
