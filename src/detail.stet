@@ -2,18 +2,20 @@
 import extra/term_ui as ui
 import extra/tui { Frame }
 import ./arrival { Piece }
-import ./forecast { Doubt, Forecast }
+import ./forecast { Doubt, Forecast, Outlook }
 import ./hole_map { Grid }
 import ./holes { Hole, Holes }
 import ./look
+import ./rows { Listing, Row }
 import ./timetable { Timetable }
 
 // The chosen hole is the first from `place` on, so the choice moves along as holes are filled.
-pub fn show(forecast: Forecast, index: Size, edit place: Piece?) {
-  edition = forecast.watch.transfers.key_at(index)
-  transfer = forecast.watch.transfers.value_at(index)
-  holes = transfer.holes
-  outlook = forecast.outlook(index)
+pub fn show(forecast: Forecast, row: Row, edit place: Piece?) {
+  edition = row.edition
+  unheard = Holes.new(edition.total)
+  holes = forecast.watch.transfers.get(edition)?.holes else unheard
+  repeats = forecast.watch.transfers.get(edition)?.repeats else 0
+  outlook = forecast.outlook_of(edition)
   timetable: Timetable? = if outlook is :expected(known) { known } else { none }
 
   chosen = if place is some(piece) { hole_from(holes, piece) } else { none }
@@ -23,17 +25,14 @@ pub fn show(forecast: Forecast, index: Size, edit place: Piece?) {
   ui.row(height: :fill, () => {
     ui.panel("{edition.file}, edition {edition.tag}", width: :fill, () => {
       ui.canvas((edit frame) => draw_map(edit frame, holes, chosen, timetable))
-      if outlook is :unknown(:cut_short) { return ui.label(Doubt.cut_short.explanation) }
-      ui.label(tally(holes, transfer.repeats))
-      if outlook is :unknown(doubt) and not holes.is_complete() {
-        ui.label(doubt.explanation, style: look.muted)
-      }
+      caption(holes, repeats, outlook, row.listing)
     })
 
     // There's room for the longest range, so that the map keeps its shape as the list changes.
     ui.panel("Next chances", width: :fixed(max(2 * "{holes.total}".size + 12, 18)), () => {
+      times = if row.listing is :not_listed { none } else { timetable }
       ui.with_size((_, rows) => {
-        if top is some(hole) { hole_list(holes, hole, rows, chosen, timetable) }
+        if top is some(hole) { hole_list(holes, hole, rows, chosen, times) }
       })
     })
   })
@@ -73,6 +72,21 @@ fn draw_map(edit frame: Frame, holes: Holes, chosen: Hole?, timetable: Timetable
   head = if timetable is some(known) and known.is_on_air() { some(known.passed()) } else { none }
   grid.draw(edit frame, holes, chosen, head)
   frame.put_row(0, rows, hole_map.legend(grid.pieces_per_cell))
+}
+
+fn caption(holes: Holes, repeats: Size, outlook: Outlook, listing: Listing) {
+  // A line that was cut short could seem to give every piece.
+  is_cut_short = outlook is :unknown(:cut_short)
+  if not is_cut_short { ui.label(tally(holes, repeats)) }
+
+  match listing {
+    :not_listed => ui.label("No countdown and no request: it isn't on the list.", style: look.muted)
+    :listed if is_cut_short => ui.label("Requested whole: its only line seems to be cut short.")
+    :no_list if is_cut_short => ui.label(Doubt.cut_short.explanation)
+    else => if outlook is :unknown(doubt) and not holes.is_complete() {
+      ui.label(doubt.explanation, style: look.muted)
+    }
+  }
 }
 
 fn tally(holes: Holes, repeats: Size) -> Text {

@@ -17,6 +17,8 @@ pub table Doubt | label: Str    | explanation: Str {
   off_air       | "off air"     | "No countdown: it hasn't been heard for three laps."
   future_dated  | "check clock" | "No countdown: the log is dated in the future."
   cut_short     | "cut short"   | "Not requested: its only line seems to be cut short."
+  not_heard     | "not heard"   | "No countdown: none of its pieces has arrived."
+  other_total   | "check total" | "No countdown: the log gives it another total."
 }
 
 pub type Outlook = expected(Timetable) | unknown(Doubt)
@@ -130,6 +132,12 @@ pub fn Forecast.outlook(self, index: Size) -> Outlook {
   pace = own_pace else @pace else return :unknown(:learning)
   timetable = Timetable.of(edition.total, pace, lap, rhythm.latest, @now)
   :expected(timetable else return :unknown(:learning))
+}
+
+// Like `outlook`, but for any edition, since a listed one may not have been heard.
+pub fn Forecast.outlook_of(self, edition: Edition) -> Outlook {
+  if @watch.transfers.position(edition) is some(index) { return @outlook(index) }
+  :unknown(if @watch.has_heard_tag(edition.file, edition.tag) { :other_total } else { :not_heard })
 }
 
 // Losses can only make a lap look too long, so the shorter of two is the better guess.

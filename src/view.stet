@@ -3,11 +3,14 @@ import io
 import extra/term_ui as ui
 import extra/tui { Run, Style }
 import ./app { App, Refusal }
-import ./arrival { Piece }
+import ./arrival { Edition, Piece }
+import ./delivery { Delivery }
 import ./detail
 import ./forecast { Forecast }
 import ./hole_map
+import ./holes { Holes }
 import ./look
+import ./rows { Row, in_order }
 import ./watch { Watch }
 
 const poll_interval = 200ms
@@ -63,14 +66,15 @@ fn draw(state: App, edit cursor: Cursor, now: Moment) {
   forecast = Forecast.new(state.watch, now)
   header(forecast)
   loop_order(forecast)
-  if state.watch.transfers.is_empty() {
+  rows = in_order(state.watch, state.delivery)
+  if rows.is_empty() {
     ui.panel("Files", height: :fill, () => {
       ui.text("No pieces yet in {state.log.display()}.", style: look.muted)
     })
   } else {
-    ui.with_size((width, rows) => {
-      file_list(forecast, edit cursor, width, rows / 2)
-      detail.show(forecast, cursor.file, edit cursor.piece)
+    ui.with_size((width, height) => {
+      file_list(forecast, rows, edit cursor, width, height / 2)
+      detail.show(forecast, rows[cursor.file], edit cursor.piece)
     })
   }
 
@@ -151,33 +155,29 @@ fn loop_order(forecast: Forecast) {
   ui.styled_text(runs, wraps: false)
 }
 
-fn file_list(forecast: Forecast, edit cursor: Cursor, width: Size, max_rows: Size) {
+fn file_list(forecast: Forecast, rows: [Row], edit cursor: Cursor, width: Size, max_rows: Size) {
   shown = Column.all.filter(column => width >= column.shown_from)
   columns = shown.map(column => {
     ui.TableColumn { title: column.title, width: column.width, align: column.align }
   })
 
-  count = forecast.watch.transfers.size
-
   // The border and the headings take three rows.
-  ui.panel("Files", height: :fixed(min(count + 3, max(max_rows, 4))), () => {
-    selected = ui.table_list("files", columns, count, cursor.file, (row, column) => {
-      file_cell(forecast, row, shown[column], row == cursor.file)
+  ui.panel("Files", height: :fixed(min(rows.size + 3, max(max_rows, 4))), () => {
+    selected = ui.table_list("files", columns, rows.size, cursor.file, (row, column) => {
+      file_cell(forecast, rows[row], shown[column], row == cursor.file)
     })
 
     if selected != cursor.file { (cursor.file, cursor.piece) = (selected, none) }
   })
 }
 
-fn file_cell(forecast: Forecast, row: Size, column: Column, is_selected: Bool) {
-  edition = forecast.watch.transfers.key_at(row)
-  holes = forecast.watch.transfers.value_at(row).holes
+fn file_cell(forecast: Forecast, row: Row, column: Column, is_selected: Bool) {
+  edition = row.edition
   (text, style) = match column {
     :file => ("{if is_selected { "▸" } else { " " }} {edition.file}", look.plain)
     :edition => (edition.tag, look.muted)
-    :pieces => (pieces_text(forecast.watch, row), look.plain)
-    :map =>
-      return ui.canvas(height: :fixed(1), (edit frame) => hole_map.draw_strip(edit frame, holes))
+    :pieces => (pieces_text(forecast.watch, edition), look.plain)
+    :map => return small_map(forecast.watch, edition)
     :next_hole => (next_hole_text(forecast, row), look.plain)
     :complete => completion_text(forecast, row)
   }
@@ -185,57 +185,59 @@ fn file_cell(forecast: Forecast, row: Size, column: Column, is_selected: Bool) {
   ui.label(text, style: style, align: column.align)
 }
 
-fn pieces_text(watch: Watch, row: Size) -> Text {
-  require row < watch.transfers.size
-
-  spec edition = watch.transfers.key_at(row)
-  claim result == signed_decimal(watch.progress(edition)) + "/" + decimal(edition.total)
-
-  holes = watch.transfers.value_at(row).holes
-  "{holes.total - holes.missing}/{holes.total}"
+fn small_map(watch: Watch, edition: Edition) {
+  unheard = Holes.new(edition.total)
+  holes = watch.transfers.get(edition)?.holes else unheard
+  ui.canvas(height: :fixed(1), (edit frame) => hole_map.draw_strip(edit frame, holes))
 }
 
-fn next_hole_text(forecast: Forecast, row: Size) -> Text {
-  require row < forecast.watch.transfers.size
+fn pieces_text(watch: Watch, edition: Edition) -> Text {
+  claim result == signed_decimal(watch.progress(edition)) + "/" + decimal(edition.total)
 
+  missing = watch.transfers.get(edition)?.holes.missing else edition.total
+  "{edition.total - missing}/{edition.total}"
+}
+
+fn next_hole_text(forecast: Forecast, row: Row) -> Text {
   // It counts down to the missing piece that comes soonest.
-  spec holes = forecast.watch.transfers.value_at(row).holes
-  claim if forecast.outlook(row) is :expected(timetable) and not holes.is_complete() {
+  claim if row.listing is not :not_listed
+      and forecast.outlook_of(row.edition) is :expected(timetable)
+      and not forecast.watch.transfers[row.edition].holes.is_complete() {
     any wait: Duration {
-      timetable.is_shortest_wait(holes, wait) and result == look.countdown(wait)
+      timetable.is_shortest_wait(forecast.watch.transfers[row.edition].holes, wait)
+        and result == look.countdown(wait)
     }
   } else {
     result == ""
   }
 
-  :expected(timetable) = forecast.outlook(row) else return ""
-  hole = timetable.next_hole(forecast.watch.transfers.value_at(row).holes) else return ""
+  if row.listing is :not_listed { return "" }
+  :expected(timetable) = forecast.outlook_of(row.edition) else return ""
+  hole = timetable.next_hole(forecast.watch.transfers[row.edition].holes) else return ""
   look.countdown(timetable.until_hole(hole))
 }
 
-fn completion_text(forecast: Forecast, row: Size) -> (Text, Style) {
-  require row < forecast.watch.transfers.size
-
-  spec is_whole = forecast.watch.is_complete(forecast.watch.transfers.key_at(row))
-  claim (result.0 == "✓ complete") == is_whole
+fn completion_text(forecast: Forecast, row: Row) -> (Text, Style) {
+  spec is_wanted = row.listing is not :not_listed
+  spec is_whole = forecast.watch.is_complete(row.edition)
+  claim (result.0 == "✓ complete") == (is_wanted and is_whole)
+  claim is_wanted or result.0 == "not listed"
 
   // It counts down to the missing piece that comes last.
-  claim if forecast.outlook(row) is :expected(timetable) and not is_whole {
+  claim if is_wanted and forecast.outlook_of(row.edition) is :expected(timetable) and not is_whole {
     any wait: Duration {
-      timetable.is_longest_wait(forecast.watch.transfers.value_at(row).holes, wait)
+      timetable.is_longest_wait(forecast.watch.transfers[row.edition].holes, wait)
         and result.0 == look.countdown(wait)
     }
   }
 
-  holes = forecast.watch.transfers.value_at(row).holes
-  outlook = forecast.outlook(row)
-  if holes.is_complete() and outlook is not :unknown(:cut_short) {
-    return ("✓ complete", look.good)
-  }
+  if row.listing is :not_listed { return ("not listed", look.muted) }
+  if forecast.watch.has_completed(row.edition) { return ("✓ complete", look.good) }
 
-  match outlook {
+  match forecast.outlook_of(row.edition) {
     :unknown(doubt) => (doubt.label, if doubt is :learning { look.muted } else { look.warning })
     :expected(timetable) => {
+      holes = forecast.watch.transfers[row.edition].holes
       wait = timetable.until_complete(holes) else panic("an unfinished edition has a hole")
       (look.countdown(wait), look.strong)
     }

@@ -10,8 +10,13 @@ with Fs, Disk, FileInfo, FileControl = FakeDisk.new()
 // The program as the operator meets it.
 type Desk { state: App, cursor: Cursor = Cursor {}, session: ui.Session, now: Moment = start }
 
-fn Desk.new(size: (Int, Int) = (80, 24), older: [Path] = []) -> Desk {
-  state = App.with_older_logs("log", older, "request")
+fn Desk.new(size: (Int, Int) = (80, 24), older: [Path] = [], list: Str? = none) -> Desk {
+  var state = App.with_older_logs("log", older, "request")
+  if list is some(text) {
+    io.save("list", text)
+    state.read_list("list")
+  }
+
   var desk = Desk { state, session: ui.Session.new(size, theme) }
   desk.state.poll()
   _ = desk.screen()
@@ -319,8 +324,9 @@ test "a line that a crash cut short, and a later write ended, doesn't complete i
 // Returns the list's rows without their maps, as in "b v1 4/7 0:04 0:08".
 fn Desk.listed_files(edit self) -> List<Text> {
   lines = @screen().lines()
+  top = lines.find_where(line => line.starts_with("╭")) else panic("the list has no border")
   end = lines.find_where(line => line.starts_with("╰")) else panic("the list has no border")
-  lines[4..end].map(line => {
+  lines[top + 2..end].map(line => {
     words = line.replace("│", " ").replace("▸", " ")
     words.words().filter(word => not ["▇", "▄", "·"].any(mark => word.starts_with(mark))).join(" ")
   })
@@ -644,4 +650,76 @@ test "a log that begins like another and then goes its own way loses no piece an
   append(log_of(["a v1 1/5"], -10) + log_of(["a v1 4/5"], -8) + log_of(["a v1 1/5"]))
   var desk = Desk.new(older: ["log.1"])
   expect desk.request() == ["a v1 5/5"] and desk.screen().contains("Loop of 0:10")
+}
+
+const three_files = "a v1 3\nb v1 4\nc v1 1\na v1 3\n"
+const first_arrivals: [Str] = ["x v1 1/2", "a v1 1/3", "a v1 2/3", "a v1 3/3", "b v1 2/4"]
+
+test "every listed edition has a row from the start, with one hole" {
+  append("")
+  var desk = Desk.new(list: three_files)
+  expect desk.listed_files() == ["a v1 0/3 not heard", "b v1 0/4 not heard", "c v1 0/1 not heard"]
+  expect desk.listed_holes() == "1-3" and desk.screen().contains("3 missing in 1 hole")
+  expect desk.request() == ["a v1 1-3/3", "b v1 1-4/4", "c v1 1/1"]
+}
+
+test "unfinished editions come first, then complete ones, and then those that aren't listed" {
+  rotated = each(0, 3)
+  io.save("log.1", log_of(first_arrivals[..rotated], -5))
+  append(log_of(first_arrivals[rotated..], rotated - 5))
+  var desk = Desk.new(older: if rotated > 0 { ["log.1"] } else { [] }, list: three_files)
+  expect desk.listed_files()
+    == ["b v1 1/4 learning", "c v1 0/1 not heard", "a v1 3/3 ✓ complete", "x v1 1/2 not listed"]
+  expect desk.screen().contains("▸ b v1")
+  expect desk.request() == ["b v1 1,3-4/4", "c v1 1/1"]
+}
+
+// The loop takes 80 s. The piece that a lacks is due in 5 s, and b's in 35 s.
+fn log_slow_loop() {
+  for (piece, age) in [
+    ("a v1 1", 95),
+    ("a v1 2", 85),
+    ("a v1 4", 65),
+    ("b v1 1", 55),
+    ("b v1 3", 35),
+    ("b v1 4", 25),
+    ("a v1 1", 15),
+    ("a v1 2", 5),
+  ] {
+    append(log_of(["{piece}/4"], -age))
+  }
+}
+
+test "an edition that isn't listed teaches the loop and keeps its map, but has no countdown" {
+  log_slow_loop()
+  var desk = Desk.new(list: "b v1 4")
+  expect desk.listed_files() == ["b v1 3/4 0:35 0:35", "a v1 3/4 not listed"]
+  expect desk.screen().contains("Loop of 1:20: a on air → b 0:25\n")
+  expect desk.listed_holes() == "2 0:35"
+
+  expect desk.press(down).contains("▸▇▇▇ ▇▇▇ ··· ▇▇▇")
+  expect desk.listed_holes() == "3" and desk.screen().contains("it isn't on the list")
+}
+
+test "a whole edition that isn't listed doesn't stand in for the one that it replaced" {
+  append(log_of(["d v1 1/2", "d v2 2/2", "d v3 1/2", "d v3 2/2"], -4))
+  var desk = Desk.new(list: "d v2 2")
+  expect desk.listed_files() == ["d v2 1/2 replaced", "d v1 1/2 not listed", "d v3 2/2 not listed"]
+}
+
+test "a listed edition reads check total while it has only been heard with another" {
+  append(log_of(["a v1 1/1"]))
+  var desk = Desk.new(list: "a v1 12")
+  expect desk.listed_files() == ["a v1 0/12 check total", "a v1 1/1 not listed"]
+
+  desk.receive(["a v1 2/12"])
+  expect desk.listed_files() == ["a v1 1/12 learning", "a v1 1/1 not listed"]
+  expect not desk.press(down).contains("Every piece is here")
+}
+
+test "a listed edition that's cut short is unfinished, and the screen says that it's requested" {
+  append(log_of(["a v1 1/1", "a v1 2/12"], -2))
+  var desk = Desk.new(list: "a v1 1")
+  expect desk.listed_files() == ["a v1 1/1 cut short", "a v1 1/12 not listed"]
+  expect desk.screen().contains("Requested whole: its only line seems to be cut short.")
 }

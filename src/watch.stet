@@ -23,6 +23,8 @@ pub type Watch {
   debuts: Map<Text, Size> = Map(),
   // What the lines of these editions would seem to name, if they were cut short.
   cut_forms: Set<Edition> = Set(),
+  // Each file and tag that has been heard, whatever the total.
+  tags: Set<(Text, Text)> = Set(),
 }
   claim every edition, transfer in @transfers { transfer.holes.total == edition.total }
   claim every edition: Edition { @cut_forms.has(edition) == @has_longer_total(edition) }
@@ -121,6 +123,7 @@ pub fn Watch.record(edit self, arrival: Arrival) {
     @transfers[arrival.edition] = Transfer { holes, rhythm: Rhythm.new(holes.total, seen) }
     if not @cut_forms.has(arrival.edition) { @debuts[arrival.edition.file] = @turns }
     @cut_forms.extend(arrival.edition.cut_forms())
+    @tags.put((arrival.edition.file, arrival.edition.tag))
   }
 }
 
@@ -129,6 +132,15 @@ pub fn Watch.record(edit self, arrival: Arrival) {
 pub fn Watch.is_cut_short(self, edition: Edition, transfer: Transfer) -> Bool {
   transfer.holes.missing == edition.total - 1 and transfer.repeats == 0 and @cut_forms.has(edition)
 }
+
+pub fn Watch.has_completed(self, edition: Edition) -> Bool {
+  claim result == @is_complete(edition)
+
+  transfer = @transfers.get(edition) else return false
+  transfer.holes.is_complete() and not @is_cut_short(edition, transfer)
+}
+
+pub fn Watch.has_heard_tag(self, file: Str, tag: Str) -> Bool { @tags.has((file, tag)) }
 
 // Whether a new edition of this file has appeared since this one was last heard.
 pub fn Watch.is_replaced(self, edition: Edition, rhythm: Rhythm) -> Bool {
