@@ -29,9 +29,9 @@ const shortcuts = [
 
 // What the screen remembers.
 pub data Cursor {
-  file: Size = 0,        // a position in the list of editions
-  piece: Piece? = none,  // where the chosen hole is, in that edition
-  notice: Run? = none,   // how the last save went
+  edition: Edition? = none,  // the operator's choice, until which the top row is chosen
+  piece: Piece? = none,      // where the chosen hole is, in that edition
+  notice: Run? = none,       // how the last save went
 }
 
 // Reverse video would turn the selected row's map inside out, so that row is bold and has a
@@ -54,7 +54,7 @@ pub fn show(edit state: App, edit cursor: Cursor, now: Moment) {
 
   if ui.every("poll", if state.reading is :behind { 1ms } else { poll_interval }) { state.poll() }
   if ui.is_pressed(:char('s')) { cursor.notice = save(edit state, now) }
-  if ui.is_pressed(:escape) { cursor = Cursor { file: cursor.file } }
+  if ui.is_pressed(:escape) { cursor = Cursor { edition: cursor.edition } }
   if ui.is_pressed(:char('q')) { ui.quit() }
   draw(state, edit cursor, now)
 }
@@ -73,8 +73,9 @@ fn draw(state: App, edit cursor: Cursor, now: Moment) {
     })
   } else {
     ui.with_size((width, height) => {
-      file_list(forecast, rows, edit cursor, width, height / 2)
-      detail.show(forecast, rows[cursor.file], edit cursor.piece)
+      row = rows[file_list(forecast, rows, edit cursor, width, height / 2)]
+      detail.show(forecast, row, edit cursor.piece)
+      if cursor.piece is not none { cursor.edition = row.edition }
     })
   }
 
@@ -155,20 +156,47 @@ fn loop_order(forecast: Forecast) {
   ui.styled_text(runs, wraps: false)
 }
 
-fn file_list(forecast: Forecast, rows: [Row], edit cursor: Cursor, width: Size, max_rows: Size) {
+// Returns the chosen row's position.
+fn file_list(
+  forecast: Forecast,
+  rows: [Row],
+  edit cursor: Cursor,
+  width: Size,
+  max_rows: Size,
+) -> Size {
   shown = Column.all.filter(column => width >= column.shown_from)
   columns = shown.map(column => {
     ui.TableColumn { title: column.title, width: column.width, align: column.align }
   })
 
+  var chosen = if cursor.edition is some(edition) {
+    rows.find_where(row => row.edition == edition) else panic("an edition never loses its row")
+  } else {
+    0
+  }
+
+  // The table only reports a move, but Home or a click on the top row is a choice too.
+  ui.intercept_keys(event => {
+    if event is :key(:up | :down | :page_up | :page_down | :home | :end, :plain) {
+      cursor.edition = rows[chosen].edition
+    }
+
+    false
+  })
+
   // The border and the headings take three rows.
   ui.panel("Files", height: :fixed(min(rows.size + 3, max(max_rows, 4))), () => {
-    selected = ui.table_list("files", columns, rows.size, cursor.file, (row, column) => {
-      file_cell(forecast, rows[row], shown[column], row == cursor.file)
+    selected = ui.table_list("files", columns, rows.size, chosen, (row, column) => {
+      if row == chosen and ui.is_clicked() { cursor.edition = rows[row].edition }
+      file_cell(forecast, rows[row], shown[column], row == chosen)
     })
 
-    if selected != cursor.file { (cursor.file, cursor.piece) = (selected, none) }
+    if selected != chosen {
+      (chosen, cursor.edition, cursor.piece) = (selected, rows[selected].edition, none)
+    }
   })
+
+  chosen
 }
 
 fn file_cell(forecast: Forecast, row: Row, column: Column, is_selected: Bool) {

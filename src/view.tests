@@ -292,7 +292,7 @@ test "any keys work at any size" (columns: Side, rows: Side, choices: Choices) {
     _ = desk.frame()
   }
 
-  expect desk.cursor.file < desk.state.watch.transfers.size
+  if desk.cursor.edition is some(edition) { expect desk.state.watch.transfers.has(edition) }
 }
 
 test "a log that's replaced by a copy of itself adds no progress, and no countdown" {
@@ -366,11 +366,13 @@ fn expect_progress(edit desk: Desk, arrived: Map<(Text, Int), Set<Int>>) {
   expect screen.lines()[0].ends_with(" {complete} of {arrived.size} complete")
   expect rows.size == arrived.size
 
+  chosen =
+    screen.lines()[4..].find_where(line => line.starts_with("│▸")) else panic("no row is chosen")
   for index, row in rows {
     ((name, total), count) = (arrived.key_at(index), arrived.value_at(index).size)
     expect row.starts_with("{name} {count}/{total} ")
     expect row.contains("complete") == (count == total)
-    if index == desk.cursor.file {
+    if index == chosen {
       expect screen.contains(
         if count == total { "│Every piece is here" } else { "│{total - count} missing" }
       )
@@ -722,4 +724,60 @@ test "a listed edition that's cut short is unfinished, and the screen says that 
   var desk = Desk.new(list: "a v1 1")
   expect desk.listed_files() == ["a v1 1/1 cut short", "a v1 1/12 not listed"]
   expect desk.screen().contains("Requested whole: its only line seems to be cut short.")
+}
+
+// Returns each row's file, with a pointer at the chosen one, as in "c a ▸b x".
+fn Desk.row_order(edit self) -> Text {
+  screen = @screen()
+  files = @listed_files().map(row => copy row.cut(' ').0)
+  files.map(file => "{if screen.contains("│▸ {file} ") { "▸" } else { "" }}{file}").join(" ")
+}
+
+// Returns what a terminal sends for a click on this file's row.
+fn Desk.click_on(edit self, file: Str) -> Text {
+  line = @screen().lines().find_where(text => text.contains(" {file} v1 ")) else panic("no row")
+  "\x1b[<0;20;{line + 1}M"
+}
+
+const rest_of_b: [Str] = ["b v1 1/4", "b v1 3/4", "b v1 4/4"]
+const up = "\x1b[A"
+const home = "\x1b[H"
+
+test "the top row is chosen until the operator chooses" {
+  append(log_of(first_arrivals, -5))
+  var desk = Desk.new(list: three_files)
+  _ = desk.press(each("", "s", "\x1b"))
+  desk.receive(rest_of_b)
+  expect desk.row_order() == "▸c a b x" and desk.screen().contains("c, edition v1")
+}
+
+test "a choice of a file or a hole stays with its edition as the rows move" {
+  append(log_of(first_arrivals, -5))
+  var desk = Desk.new(list: three_files)
+  _ = desk.press(each(right, left, "5", "{right}\x1b", "{down}{up}", up, home, desk.click_on("b")))
+  desk.receive(rest_of_b)
+  expect desk.row_order() == "c a ▸b x" and desk.screen().contains("b, edition v1")
+
+  desk.receive(["c v1 1/1"])
+  expect desk.row_order() == "a ▸b c x"
+  expect desk.request().is_empty()
+
+  _ = desk.press(each(down, desk.click_on("c")))
+  expect desk.row_order() == "a b ▸c x"
+}
+
+test "a hole can be chosen before its edition is heard" {
+  append("")
+  var desk = Desk.new(list: three_files)
+  expect desk.press("{down}5").contains("××× ××× ××× ×××")
+  desk.receive(first_arrivals)
+  expect desk.row_order() == "▸b c a x" and desk.screen().contains("··· ▇▇▇ ××× ×××")
+}
+
+test "the chosen row stays in view when it moves to the end of a long list" {
+  append("")
+  var desk = Desk.new(list: List.filled_by(300, i => "f{i} v1 1\n").join(""))
+  _ = desk.press(down)
+  desk.receive(["f1 v1 1/1"])
+  expect desk.row_order().ends_with("f299 ▸f1")
 }
