@@ -64,8 +64,13 @@ fn draw(state: App, edit cursor: Cursor, now: Moment) {
   claim before look.countdown(_) { state.watch.has_seen_repeat() }
 
   forecast = Forecast.new(state.watch, now)
-  header(forecast)
+  header(forecast, state.delivery)
   loop_order(forecast)
+  if state.delivery is some(list) {
+    (text, style) = delivery_text(forecast, list)
+    ui.label(text, style: style)
+  }
+
   rows = in_order(state.watch, state.delivery)
   if rows.is_empty() {
     ui.panel("Files", height: :fill, () => {
@@ -105,14 +110,18 @@ fn save(edit state: App, now: Moment) -> Run {
   Run { text: "Saved a request for {summary} in {state.request_file.display()}", style: look.good }
 }
 
-fn header(forecast: Forecast) {
+fn header(forecast: Forecast, expected: Delivery?) {
   ui.row(gap: 3, () => {
     ui.label("One Way Transfer Watch", style: look.strong, width: :fill)
     if forecast.watch.last_heard is some(time) and forecast.now - time >= 2s {
       ui.label("last piece {look.clock(forecast.now - time)} ago", style: look.muted)
     }
 
-    ui.label(complete_count_text(forecast.watch))
+    if expected is some(list) {
+      ui.label(listed_count_text(forecast.watch, list))
+    } else {
+      ui.label(complete_count_text(forecast.watch))
+    }
   })
 }
 
@@ -130,6 +139,24 @@ fn complete_count_text(watch: Watch) -> Text {
   })
 
   "{complete} of {watch.transfers.size} complete"
+}
+
+fn listed_count_text(watch: Watch, list: Delivery) -> Text {
+  spec whole = list.editions.keys().count(edition => watch.is_complete(edition))
+  claim result == decimal(whole) + " of " + decimal(list.editions.size) + " complete"
+
+  complete = list.editions.count(edition => watch.has_completed(edition))
+  "{complete} of {list.editions.size} complete"
+}
+
+fn delivery_text(forecast: Forecast, list: Delivery) -> (Text, Style) {
+  match list.estimate(forecast) {
+    :complete => ("Delivery complete", look.good)
+    :due_in(wait) if wait > 0s => ("Delivery in {look.countdown(wait)}", look.strong)
+    :due_in(_) => ("Delivery due now", look.strong)
+    :unknown(count) =>
+      ("Delivery: no estimate for {count.with_noun("file", "files")}", look.warning)
+  }
 }
 
 fn loop_order(forecast: Forecast) {

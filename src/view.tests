@@ -654,6 +654,12 @@ test "a log that begins like another and then goes its own way loses no piece an
   expect desk.request() == ["a v1 5/5"] and desk.screen().contains("Loop of 0:10")
 }
 
+// Returns the header's count and the delivery's line, as in "3 of 3 complete, Delivery complete".
+fn Desk.delivery(edit self) -> Text {
+  lines = @screen().lines()
+  "{lines[0].words().list().last_items(4).join(" ")}, {lines[2]}"
+}
+
 const three_files = "a v1 3\nb v1 4\nc v1 1\na v1 3\n"
 const first_arrivals: [Str] = ["x v1 1/2", "a v1 1/3", "a v1 2/3", "a v1 3/3", "b v1 2/4"]
 
@@ -662,6 +668,7 @@ test "every listed edition has a row from the start, with one hole" {
   var desk = Desk.new(list: three_files)
   expect desk.listed_files() == ["a v1 0/3 not heard", "b v1 0/4 not heard", "c v1 0/1 not heard"]
   expect desk.listed_holes() == "1-3" and desk.screen().contains("3 missing in 1 hole")
+  expect desk.delivery() == "0 of 3 complete, Delivery: no estimate for 3 files"
   expect desk.request() == ["a v1 1-3/3", "b v1 1-4/4", "c v1 1/1"]
 }
 
@@ -673,6 +680,7 @@ test "unfinished editions come first, then complete ones, and then those that ar
   expect desk.listed_files()
     == ["b v1 1/4 learning", "c v1 0/1 not heard", "a v1 3/3 ✓ complete", "x v1 1/2 not listed"]
   expect desk.screen().contains("▸ b v1")
+  expect desk.delivery() == "1 of 3 complete, Delivery: no estimate for 2 files"
   expect desk.request() == ["b v1 1,3-4/4", "c v1 1/1"]
 }
 
@@ -707,6 +715,7 @@ test "a whole edition that isn't listed doesn't stand in for the one that it rep
   append(log_of(["d v1 1/2", "d v2 2/2", "d v3 1/2", "d v3 2/2"], -4))
   var desk = Desk.new(list: "d v2 2")
   expect desk.listed_files() == ["d v2 1/2 replaced", "d v1 1/2 not listed", "d v3 2/2 not listed"]
+  expect desk.delivery() == "0 of 1 complete, Delivery: no estimate for 1 file"
 }
 
 test "a listed edition reads check total while it has only been heard with another" {
@@ -723,6 +732,7 @@ test "a listed edition that's cut short is unfinished, and the screen says that 
   append(log_of(["a v1 1/1", "a v1 2/12"], -2))
   var desk = Desk.new(list: "a v1 1")
   expect desk.listed_files() == ["a v1 1/1 cut short", "a v1 1/12 not listed"]
+  expect desk.delivery() == "0 of 1 complete, Delivery: no estimate for 1 file"
   expect desk.screen().contains("Requested whole: its only line seems to be cut short.")
 }
 
@@ -760,6 +770,7 @@ test "a choice of a file or a hole stays with its edition as the rows move" {
 
   desk.receive(["c v1 1/1"])
   expect desk.row_order() == "a ▸b c x"
+  expect desk.delivery() == "3 of 3 complete, Delivery complete"
   expect desk.request().is_empty()
 
   _ = desk.press(each(down, desk.click_on("c")))
@@ -780,4 +791,33 @@ test "the chosen row stays in view when it moves to the end of a long list" {
   _ = desk.press(down)
   desk.receive(["f1 v1 1/1"])
   expect desk.row_order().ends_with("f299 ▸f1")
+}
+
+test "the delivery's countdown is the longest of its editions', if they all have one" {
+  log_slow_loop()
+  (a, b) = ("a v1 3/4 0:05 0:05", "b v1 3/4 0:35 0:35")
+  (list, rows, delivery) = each(
+    ("a v1 4\nb v1 4", "{a}, {b}", "0 of 2 complete, Delivery in 0:35"),
+    ("b v1 4\na v1 4", "{b}, {a}", "0 of 2 complete, Delivery in 0:35"),
+    ("b v1 4", "{b}, a v1 3/4 not listed", "0 of 1 complete, Delivery in 0:35"),
+    ("a v1 4", "{a}, b v1 3/4 not listed", "0 of 1 complete, Delivery in 0:05"),
+    (
+      "a v1 4\nb v1 4\nc v1 1",
+      "{a}, {b}, c v1 0/1 not heard",
+      "0 of 3 complete, Delivery: no estimate for 1 file",
+    ),
+  )
+  var desk = Desk.new(list: list)
+  expect desk.listed_files().join(", ") == rows and desk.delivery() == delivery
+}
+
+test "a delivery is due now for a second, then starts over, and has no estimate once it's off air" {
+  log_slow_loop()
+  var desk = Desk.new(list: "a v1 4")
+  desk.wait(5s)
+  expect desk.delivery() == "0 of 1 complete, Delivery due now"
+  desk.wait(1s)
+  expect desk.delivery() == "0 of 1 complete, Delivery in 1:19"
+  desk.wait(4m)
+  expect desk.delivery() == "0 of 1 complete, Delivery: no estimate for 1 file"
 }
