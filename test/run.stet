@@ -109,6 +109,67 @@ fn expect_refusal(command: exec.Command, reason: Str) {
   })
 }
 
+const listed_count = 20_000
+
+// A command's string can't have options after an interpolated program.
+fn delivery_command(more: List<Text>) -> exec.Command {
+  words: List<Text> = ["delivery.log", "--expect", "lists/today"]
+  exec.any_program(Env.get("PROGRAM") else panic("PROGRAM isn't set"), words + more)
+}
+
+// Watches a long list, of which a quarter is never heard and a quarter lacks a piece, until it has
+// all arrived.
+fn watch_large_delivery() {
+  now = "{Clock.now()}"
+  var list = "# resend request\n"
+  var early = "{now} unwanted v1 1/3\n"
+  var late = ""
+  var asked = List<Text>()
+  for number in 0..listed_count {
+    edition = "package-{number}.tar v1"
+    list.add("{edition} 2\n")
+    arrived = min(number % 4, 2)
+    if arrived < 2 {
+      asked.push("{edition} {if arrived == 0 { "1-2" } else { "2" }}/2")
+    }
+
+    for piece in 1..=2 {
+      edit lines = if piece <= arrived { early } else { late }
+      lines.add("{now} {edition} {piece}/2\n")
+    }
+  }
+
+  io.make_folders("lists")
+  io.save("lists/today", list)
+  io.save("delivery.log", early)
+  file_details.make_symlink("lists/today", "list_link")
+  file_details.make_hard_link("lists/today", "list_hard_link")
+
+  for name in ["./lists/today", "list_link", "list_hard_link"] {
+    run(delivery_command(["--request", name]), (terminal, edit screen) => {
+      wait_for(terminal, edit screen, "10000 of 20000 complete")
+      terminal.add("s".bytes)
+      wait_for(terminal, edit screen, "overwrite the list")
+    })
+  }
+
+  if io.read_text("lists/today") != list { panic("the list was changed") }
+  run(delivery_command([]), (terminal, edit screen) => {
+    wait_for(terminal, edit screen, "Delivery: no estimate for 10,000 files")
+
+    // The limits then deny the program the list's name, which mustn't stop a save.
+    io.rename("lists", "old_lists")
+    terminal.add("s".bytes)
+    wait_for(terminal, edit screen, "Saved a request for 15000 pieces")
+    if io.read_text(request_file).lines()[1..asked.size + 1].join("\n") != asked.join("\n") {
+      panic("the delivery's request is wrong")
+    }
+
+    io.append_lines("delivery.log", late)
+    wait_for(terminal, edit screen, "Delivery complete")
+  })
+}
+
 // The program is given `operand`, which leads to `log`, and that's then moved to `moved_to`.
 data Rotation { operand: Path, log: Path, moved_to: Path, answer: Text }
 
@@ -146,6 +207,8 @@ fn main() {
   io.append_lines("receiver.log", "{Clock.now()} gcc.tar v1 1/3\n")
   run("{program} receiver.log", (terminal, edit screen) => follow_large_log(terminal, edit screen))
   restart_after_rotation(program)
+  io.remove(request_file)
+  watch_large_delivery()
   io.remove(request_file)
 
   for rotation in rotations() {
