@@ -2,7 +2,6 @@
 //
 //     gcc-13.tar.xz 9f3c2a 240
 import ./arrival { Edition, Name, Piece, byte_order_mark, parse_name, parse_piece }
-import ./forecast { Forecast }
 import ./watch { Watch }
 
 // The editions are in the list's order.
@@ -14,26 +13,6 @@ pub spec fn Delivery.is_missing(self, watch: Watch, edition: Edition, piece: Int
   @editions.has(edition)
     and 1 <= piece <= edition.total
     and not (watch.believes(edition) and watch.has_piece(edition, piece))
-}
-
-// `unknown` counts the unfinished editions that have no countdown.
-pub type Estimate = complete | due_in(Duration) | unknown(Size)
-
-pub fn Delivery.estimate(self, forecast: Forecast) -> Estimate {
-  var longest: Duration? = none, unknown = 0
-  for edition in @editions {
-    if forecast.watch.has_completed(edition) { continue }
-    if forecast.outlook_of(edition) is :expected(timetable) {
-      holes = forecast.watch.transfers[edition].holes
-      wait = timetable.until_complete(holes) else panic("an unfinished edition has a hole")
-      longest = max(wait, longest else wait)
-    } else {
-      unknown += 1
-    }
-  }
-
-  if unknown > 0 { return :unknown(unknown) }
-  if longest is some(wait) { :due_in(wait) } else { :complete }
 }
 
 pub table Fault | message: Str {

@@ -4,7 +4,7 @@ import extra/term_ui as ui
 import extra/tui { Run, Style }
 import ./app { App, Refusal }
 import ./arrival { Edition, Piece }
-import ./delivery { Delivery }
+import ./checklist { Checklist }
 import ./detail
 import ./forecast { Forecast }
 import ./hole_map
@@ -64,14 +64,20 @@ fn draw(state: App, edit cursor: Cursor, now: Moment) {
   claim before look.countdown(_) { state.watch.has_seen_repeat() }
 
   forecast = Forecast.new(state.watch, now)
-  header(forecast, state.delivery)
+  checklist: Checklist? = if state.delivery is some(list) {
+    Checklist.new(list, forecast)
+  } else {
+    none
+  }
+
+  header(forecast, checklist)
   loop_order(forecast)
-  if state.delivery is some(list) {
-    (text, style) = delivery_text(forecast, list)
+  if checklist is some(known) {
+    (text, style) = delivery_text(known)
     ui.label(text, style: style)
   }
 
-  rows = in_order(state.watch, state.delivery)
+  rows = in_order(state.watch, checklist)
   if rows.is_empty() {
     ui.panel("Files", height: :fill, () => {
       ui.text("No pieces yet in {state.log.display()}.", style: look.muted)
@@ -110,15 +116,15 @@ fn save(edit state: App, now: Moment) -> Run {
   Run { text: "Saved a request for {summary} in {state.request_file.display()}", style: look.good }
 }
 
-fn header(forecast: Forecast, expected: Delivery?) {
+fn header(forecast: Forecast, checklist: Checklist?) {
   ui.row(gap: 3, () => {
     ui.label("One Way Transfer Watch", style: look.strong, width: :fill)
     if forecast.watch.last_heard is some(time) and forecast.now - time >= 2s {
       ui.label("last piece {look.clock(forecast.now - time)} ago", style: look.muted)
     }
 
-    if expected is some(list) {
-      ui.label(listed_count_text(forecast.watch, list))
+    if checklist is some(known) {
+      ui.label(listed_count_text(known))
     } else {
       ui.label(complete_count_text(forecast.watch))
     }
@@ -141,16 +147,16 @@ fn complete_count_text(watch: Watch) -> Text {
   "{complete} of {watch.transfers.size} complete"
 }
 
-fn listed_count_text(watch: Watch, list: Delivery) -> Text {
-  spec whole = list.editions.keys().count(edition => watch.is_complete(edition))
-  claim result == decimal(whole) + " of " + decimal(list.editions.size) + " complete"
+fn listed_count_text(checklist: Checklist) -> Text {
+  spec listed = checklist.list.editions.keys()
+  spec whole = listed.count(edition => checklist.forecast.watch.is_complete(edition))
+  claim result == decimal(whole) + " of " + decimal(listed.size) + " complete"
 
-  complete = list.editions.count(edition => watch.has_completed(edition))
-  "{complete} of {list.editions.size} complete"
+  "{checklist.entries.count(entry => entry.is_complete)} of {checklist.entries.size} complete"
 }
 
-fn delivery_text(forecast: Forecast, list: Delivery) -> (Text, Style) {
-  match list.estimate(forecast) {
+fn delivery_text(checklist: Checklist) -> (Text, Style) {
+  match checklist.estimate() {
     :complete => ("Delivery complete", look.good)
     :due_in(wait) if wait > 0s => ("Delivery in {look.countdown(wait)}", look.strong)
     :due_in(_) => ("Delivery due now", look.strong)

@@ -136,8 +136,15 @@ pub fn Watch.is_cut_short(self, edition: Edition, transfer: Transfer) -> Bool {
 pub fn Watch.has_completed(self, edition: Edition) -> Bool {
   claim result == @is_complete(edition)
 
-  transfer = @transfers.get(edition) else return false
-  transfer.holes.is_complete() and not @is_cut_short(edition, transfer)
+  @transfers.position(edition) is some(index) and @is_complete_at(index)
+}
+
+pub fn Watch.is_complete_at(self, index: Size) -> Bool {
+  require index < @transfers.size
+  claim result == @is_complete(@transfers.key_at(index))
+
+  transfer = @transfers.value_at(index)
+  transfer.holes.is_complete() and not @is_cut_short(@transfers.key_at(index), transfer)
 }
 
 pub fn Watch.has_heard_tag(self, file: Str, tag: Str) -> Bool { @tags.has((file, tag)) }
