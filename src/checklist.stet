@@ -3,9 +3,16 @@
 import ./arrival { Edition }
 import ./delivery { Delivery }
 import ./forecast { Forecast }
+import ./watch { Watch }
 
 // `index` is the edition's position in the watch's transfers, or none if it hasn't been heard.
 pub data Entry { edition: read Edition, index: Size?, is_complete: Bool }
+
+spec fn Entry.describes(self, edition: Edition, watch: Watch) -> Bool {
+  @edition == edition
+    and @index == watch.transfers.position(edition)
+    and @is_complete == watch.is_complete(edition)
+}
 
 pub type Checklist {
   pub readonly list: read Delivery,
@@ -13,8 +20,14 @@ pub type Checklist {
   // In the list's order.
   pub readonly entries: List<Entry>,
 }
+  claim @entries.size == @list.editions.size
+  claim every at, entry in @entries {
+    @list.editions.keys().get(at) is some(edition) and entry.describes(edition, @forecast.watch)
+  }
 
 pub fn Checklist.new(list: Delivery, forecast: Forecast) -> Checklist {
+  claim identical(result.list, list) and identical(result.forecast, forecast)
+
   watch = forecast.watch
   var entries = List<Entry>()
   for edition in list.editions {
@@ -32,9 +45,49 @@ pub fn Checklist.new(list: Delivery, forecast: Forecast) -> Checklist {
 // `unknown` counts the unfinished editions that have no countdown.
 pub type Estimate = complete | due_in(Duration) | unknown(Size)
 
+pub spec fn Checklist.has_all_arrived(self) -> Bool {
+  every edition in @list.editions.keys() { @forecast.watch.is_complete(edition) }
+}
+
+pub spec fn Checklist.lacks_countdown(self, edition: Edition) -> Bool {
+  not @forecast.watch.is_complete(edition)
+    and not (@forecast.watch.transfers.position(edition) is some(index)
+      and @forecast.timing(index) is not none)
+}
+
 pub fn Checklist.estimate(self) -> Estimate {
+  claim (result is :complete) == @has_all_arrived()
+
+  // One unfinished edition without a countdown is enough to leave the delivery without one.
+  spec listed = @list.editions.keys()
+  spec in_doubt = listed.count(edition => @lacks_countdown(edition))
+  claim if result is :unknown(count) { count == in_doubt and count > 0 } else { in_doubt == 0 }
+
+  // No missing piece of a listed edition comes later than the delivery does, and one comes just
+  // then.
+  claim if result is :due_in(wait) {
+    @forecast.watch.has_seen_repeat()
+      and (every edition in listed {
+        @forecast.watch.is_complete(edition) or @forecast.completes_within(edition, wait)
+      })
+      and any edition in listed { @forecast.completes_in(edition, wait) }
+  }
+
   var longest: Duration? = none, unknown = 0
-  for entry in @entries {
+  for done, entry in @entries {
+    invariant unknown == listed[..done].count(edition => @lacks_countdown(edition))
+    invariant every edition in listed[..done] {
+      @forecast.watch.is_complete(edition)
+        or unknown > 0
+        or (longest is some(wait) and @forecast.completes_within(edition, wait))
+    }
+
+    invariant if longest is some(wait) {
+      @forecast.watch.has_seen_repeat() and any edition in listed[..done] {
+        not @forecast.watch.is_complete(edition) and @forecast.completes_in(edition, wait)
+      }
+    }
+
     if entry.is_complete { continue }
     if entry.index is some(index) and @forecast.outlook(index) is :expected(timetable) {
       holes = @forecast.watch.transfers.value_at(index).holes

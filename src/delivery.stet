@@ -33,7 +33,26 @@ pub BadList is Shown {
   }
 }
 
+// Whether `line` isn't a comment, and has just the three fields of this edition.
+spec fn names(line: [u8], edition: Edition) -> Bool {
+  mark = byte_order_mark.bytes
+  text = if line.starts_with(mark) { line[mark.size..] } else { line }
+  is_utf8(text)
+    and not text.starts_with("#")
+    and text.word_list() is [file, tag, total]
+    and file == edition.file
+    and tag == edition.tag
+    and total.parse_digits(10) == edition.total
+}
+
 pub fn parse(list: [u8]) -> Delivery {
+  // No listed edition is left out, and none is made up.
+  claim if succeeds {
+    every edition: Edition {
+      result.editions.has(edition) == any line in list.parts('\n') { names(line, edition) }
+    }
+  }
+
   var editions = Set<Edition>(), totals = Map<(Name, Name), Piece>()
   for index, line in list.split('\n').list() {
     parsed = parse_line(line) catch fault { fail BadList.bad_line(index + 1, fault) }
@@ -52,6 +71,8 @@ pub fn parse(list: [u8]) -> Delivery {
 // Returns none for a blank line or a comment. Unlike the log's, a comment can't be indented, since
 // that's how a name such as #notes# is written.
 fn parse_line(line: [u8]) -> Edition? {
+  claim every edition: Edition { (succeeds and result == edition) == names(line, edition) }
+
   unmarked = line.strip_prefix(byte_order_mark) else line
   if unmarked.starts_with("#") { return none }
 

@@ -140,6 +140,22 @@ pub fn Forecast.outlook_of(self, edition: Edition) -> Outlook {
   :unknown(if @watch.has_heard_tag(edition.file, edition.tag) { :other_total } else { :not_heard })
 }
 
+// Whether `wait` is the countdown for the last of this edition's missing pieces.
+pub spec fn Forecast.completes_in(self, edition: Edition, wait: Duration) -> Bool {
+  @timetable_of(edition) is some(timetable)
+    and @watch.transfers.get(edition) is some(transfer)
+    and timetable.is_longest_wait(transfer.holes, wait)
+}
+
+pub spec fn Forecast.completes_within(self, edition: Edition, limit: Duration) -> Bool {
+  any wait: Duration { @completes_in(edition, wait) and wait <= limit }
+}
+
+spec fn Forecast.timetable_of(self, edition: Edition) -> Timetable? {
+  index = try @watch.transfers.position(edition)
+  if @outlook(index) is :expected(timetable) { timetable } else { none }
+}
+
 // Losses can only make a lap look too long, so the shorter of two is the better guess.
 fn shorter(a: Lap?, b: Lap?) -> Lap? {
   if a is some(first) and b is some(second) { min(first, second) } else { a else b }

@@ -156,6 +156,15 @@ fn listed_count_text(checklist: Checklist) -> Text {
 }
 
 fn delivery_text(checklist: Checklist) -> (Text, Style) {
+  claim (result.0 == "Delivery complete") == checklist.has_all_arrived()
+  claim match checklist.estimate() {
+    :complete => true
+    :due_in(wait) => result.0
+      == if wait > 0s { "Delivery in " + look.countdown(wait) } else { "Delivery due now" }
+    :unknown(count) =>
+      result.0.starts_with("Delivery: no estimate for " + decimal_with_commas(count) + " file")
+  }
+
   match checklist.estimate() {
     :complete => ("Delivery complete", look.good)
     :due_in(wait) if wait > 0s => ("Delivery in {look.countdown(wait)}", look.strong)
