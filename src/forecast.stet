@@ -147,8 +147,13 @@ pub spec fn Forecast.completes_in(self, edition: Edition, wait: Duration) -> Boo
     and timetable.is_longest_wait(transfer.holes, wait)
 }
 
+// Whether this edition has countdowns, and no missing piece's is over `limit`.
 pub spec fn Forecast.completes_within(self, edition: Edition, limit: Duration) -> Bool {
-  any wait: Duration { @completes_in(edition, wait) and wait <= limit }
+  @timetable_of(edition) is some(timetable)
+    and @watch.transfers.get(edition) is some(transfer)
+    and every piece: Int {
+      if transfer.holes.lacks(piece) { timetable.wait_for(piece) <= limit }
+    }
 }
 
 spec fn Forecast.timetable_of(self, edition: Edition) -> Timetable? {
