@@ -19,16 +19,18 @@ None.
 - A file of which no piece has arrived is neither shown nor requested, unless it's listed.
 - An edition that isn't listed has no times beside its holes either. It can still make a listed one read "replaced" or "cut short".
 - A key that chooses a file counts as a choice even if it stays on the top row, as Home does. Esc lets go of the hole, but not of the edition.
-- A line counts only once its newline is written. A damaged line is skipped, and the screen shows how many were, and why the last was, with its log's name if that's an older one.
+- A byte-order mark is ignored at the start of any line of the list, so lists can be joined. A comment there needn't be UTF-8.
+- A line of the log counts only once its newline is written. A damaged line is skipped, and the screen shows how many were, and why the last was, with its log's name if that's an older one.
 - The live log has to be a plain file. If it's missing or unreadable, the screen shows what the older logs have, says so and keeps trying.
 - An older log stays open until the program quits, so lines that are added to it still count, even once it's renamed. If it's deleted, its space isn't freed until then, and the system's limit on open files is also the limit on older logs.
 - Once an older log is named, logs that begin with the same sound line are taken for copies of one, and the lines that they share aren't counted as repeats. Damaged lines are counted in each. A file that holds a later part of another log isn't known for a copy, so its lines are repeats.
 - An older log whose only line for a piece lacks its newline has no sound line, so the program doesn't start.
 - When the log is rotated or emptied, the pieces that were already read still count, until the program quits. Lines that are wiped before they're read are lost, and so is a line that a rotation cuts in two, or a log that comes and goes between two looks, which are 200 ms apart. Zero bytes at the start of the log are ignored.
 - A save replaces the earlier request whole, even when nothing is missing. It's refused until every log has been read to its end, and if the request's file is a log. That's both a name on the command line and any file that has been read under it, even an empty one.
+- A save is refused at the list's name, even once the list has been moved or replaced, and wherever the file that was read has gone.
 - A request that an editor has put a byte-order mark in front of isn't replaced.
 - While neither the live log nor the request exists, and one of their names is a link, a save is refused, since the two may lead to one place.
-- Otherwise a link to nothing doesn't stop a save, since nothing is replaced. The link stays, and the request is made where it leads, even at a name that an older log has left.
+- Otherwise a link to nothing doesn't stop a save, since nothing is replaced. The link stays, and the request is made where it leads, even at a name that an older log or the list has left.
 - Only a repeat that shows the loop going round starts the countdowns. A piece that's said twice in a row, a copy within a second, and a file of one piece don't.
 - A lap that becomes shorter, or up to half as long again, is learned at the next repeat. One that grows more has to happen twice, since an outage looks the same.
 - A piece that returns in under four fifths of the time that its file takes doesn't set a lap, since the sender must have restarted. A later restart looks like a shorter loop, and can spoil the countdowns for two laps.

@@ -928,3 +928,19 @@ test "with any list, the screen and the request agree with a plain ledger" (
 
   expect_delivery(edit desk, ledger)
 }
+
+test "the top of the screen, with a list" {
+  log_slow_loop()
+  var desk = Desk.new((72, 24), list: "b v1 4\nc v1 1")
+  expect desk.frame().text().lines()[..9].join("\n") == """
+    One Way Transfer Watch             last piece 0:05 ago   0 of 2 complete
+    Loop of 1:20: a on air → b 0:25
+    Delivery: no estimate for 1 file
+    ╭ Files ───────────────────────────────────────────────────────────────╮
+    │  File              Edition Pieces Map          Next hole Complete in │
+    │▸ b                 v1         3/4 ▇▇▇···▇▇▇▇▇▇      0:35        0:35 │
+    │  c                 v1         0/1 ············             not heard │
+    │  a                 v1         3/4 ▇▇▇▇▇▇···▇▇▇            not listed │
+    ╰──────────────────────────────────────────────────────────────────────╯
+    """
+}
