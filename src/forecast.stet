@@ -136,6 +136,12 @@ pub fn Forecast.outlook(self, index: Size) -> Outlook {
 
 // Like `outlook`, but for any edition, since a listed one may not have been heard.
 pub fn Forecast.outlook_of(self, edition: Edition) -> Outlook {
+  claim if @watch.transfers.position(edition) is some(index) {
+    result == @outlook(index)
+  } else {
+    result is :unknown(:not_heard | :other_total)
+  }
+
   if @watch.transfers.position(edition) is some(index) { return @outlook(index) }
   :unknown(if @watch.has_heard_tag(edition.file, edition.tag) { :other_total } else { :not_heard })
 }
