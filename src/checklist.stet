@@ -73,6 +73,8 @@ pub fn Checklist.estimate(self) -> Estimate {
       and any edition in listed { @forecast.completes_in(edition, wait) }
   }
 
+  // It's much quicker to go through the transfers in their own order than in the list's.
+  waits = List.filled_by(@forecast.watch.transfers.size, index => @forecast.until_complete(index))
   var longest: Duration? = none, unknown = 0
   for done, entry in @entries {
     invariant unknown == listed[..done].count(edition => @lacks_countdown(edition))
@@ -89,9 +91,7 @@ pub fn Checklist.estimate(self) -> Estimate {
     }
 
     if entry.is_complete { continue }
-    if entry.index is some(index) and @forecast.outlook(index) is :expected(timetable) {
-      holes = @forecast.watch.transfers.value_at(index).holes
-      wait = timetable.until_complete(holes) else panic("an unfinished edition has a hole")
+    if entry.index is some(index) and waits[index] is some(wait) {
       longest = max(wait, longest else wait)
     } else {
       unknown += 1

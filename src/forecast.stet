@@ -146,6 +146,14 @@ pub fn Forecast.outlook_of(self, edition: Edition) -> Outlook {
   :unknown(if @watch.has_heard_tag(edition.file, edition.tag) { :other_total } else { :not_heard })
 }
 
+// Returns none if the edition at `index` has no holes or no countdown.
+pub fn Forecast.until_complete(self, index: Size) -> Duration? {
+  require index < @watch.transfers.size
+
+  :expected(timetable) = @outlook(index) else return none
+  timetable.until_complete(@watch.transfers.value_at(index).holes)
+}
+
 // Whether `wait` is the countdown for the last of this edition's missing pieces.
 pub spec fn Forecast.completes_in(self, edition: Edition, wait: Duration) -> Bool {
   @timetable_of(edition) is some(timetable)
