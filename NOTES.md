@@ -1,7 +1,7 @@
 # Notes
 
 ## Open questions about the spec
-None.
+- Should `--lap` start the countdowns before a repeat? Its ticket doesn't say so, and SPEC.md and rule 4 forbid it, so they still wait for one. "Off air" and "the link is silent" aren't countdowns, so they don't wait.
 
 ## Rules that must always hold
 1. A file is called complete only when every piece of one edition has arrived. Pieces of different editions never add up.
@@ -12,6 +12,8 @@ None.
 6. A save never changes a log, the list, or a file that holds anything but an earlier request.
 7. "Delivery complete" appears only when every piece of every listed edition has arrived. No other edition stands in for one.
 8. The delivery has no countdown unless every unfinished listed edition has one, and it's never shorter than any of theirs.
+9. With `--lap`, every countdown goes by the given length, however long or short the laps in the log seem.
+10. `--lap` never changes which pieces count, which files are complete, or what's requested.
 
 ## Other rules
 - An edition is a file's name, its tag and its total together. A line with another total gets a row of its own.
@@ -32,14 +34,15 @@ None.
 - While neither the live log nor the request exists, and one of their names is a link, a save is refused, since the two may lead to one place.
 - Otherwise a link to nothing doesn't stop a save, since nothing is replaced. The link stays, and the request is made where it leads, even at a name that an older log or the list has left.
 - Only a repeat that shows the loop going round starts the countdowns. A piece that's said twice in a row, a copy within a second, and a file of one piece don't.
-- A lap that becomes shorter, or up to half as long again, is learned at the next repeat. One that grows more has to happen twice, since an outage looks the same.
-- A piece that returns in under four fifths of the time that its file takes doesn't set a lap, since the sender must have restarted. A later restart looks like a shorter loop, and can spoil the countdowns for two laps.
-- A file that's unheard for three quarters of a lap in the middle of a pass is taken to have gone round, so that silence doesn't slow its pace.
+- With `--lap`, the loop's line reads "waiting for it to repeat" until there has been such a repeat. One is enough, even if its edition is later replaced or goes off air.
+- Without `--lap`, a lap that becomes shorter, or up to half as long again, is learned at the next repeat. One that grows more has to happen twice, since an outage looks the same.
+- A piece that returns in under four fifths of the time that its file takes doesn't set a lap, since the sender must have restarted. A later restart looks like a shorter loop, and without `--lap` can spoil the countdowns for two laps.
+- A file that's unheard for three quarters of a lap in the middle of a pass is taken to have gone round, so that silence doesn't slow its pace. A given length counts for this from the log's first line.
 - A file's countdowns run from its own last piece. If the loop is held up, as by a restart or a new file, they're early by that much until the file is heard again.
 - A piece reads "now" for a second after it's due, and then counts down to the next lap.
-- "The link is silent" takes the loop's place once no edition is going round, and nothing has been heard for three laps of the last one that was.
+- "The link is silent" takes the loop's place once no edition is going round, and nothing has been heard for three laps of the last one that was. With `--lap`, it's three of the given length, even if nothing has repeated.
 - Countdowns go by this computer's clock, which has to agree with the log's. An unfinished edition shows a word instead when there's no countdown:
   - "learning": the loop hasn't repeated, or the edition doesn't fit in the lap that's known.
   - "replaced": a new edition of the file has appeared since this one was last heard.
-  - "off air": it hasn't been heard for three laps.
+  - "off air": it hasn't been heard for three laps. With `--lap`, that needs no repeat.
   - "check clock": its last piece is dated more than 2 s in the future.
