@@ -60,7 +60,9 @@ pub fn Forecast.new(watch: Watch, now: Moment) -> Forecast {
   claim if result.lap is not none {
     any index in 0..watch.transfers.size {
       rhythm = watch.transfers.value_at(index).rhythm
-      is_looping(watch, index, now) and result.lap == rhythm.lap() and result.pace == rhythm.pace()
+      is_looping(watch, index, now)
+        and result.lap == rhythm.lap()
+        and result.pace == rhythm.pace(watch.given_lap)
     }
   }
 
@@ -75,7 +77,7 @@ pub fn Forecast.new(watch: Watch, now: Moment) -> Forecast {
     turn = transfer.rhythm.previous.turn
     if turn > last_turn { (last_lap, last_turn) = (lap, turn) }
     if edition.total > largest and doubt_about(watch, edition, transfer.rhythm, lap, now) is none {
-      forecast = Forecast { watch, now, lap, pace: transfer.rhythm.pace() }
+      forecast = Forecast { watch, now, lap, pace: transfer.rhythm.pace(watch.given_lap) }
       largest = edition.total
     }
   }
@@ -102,7 +104,12 @@ pub spec fn Forecast.timing(self, index: Int) -> (Pace, Lap)? {
   rhythm = entry.value.rhythm
   own_lap = try (rhythm.lap() else @lap)
   lap = min(own_lap, @lap else own_lap)
-  pace = if rhythm.pace() is some(own) and not own.joins_passes(lap) { own } else { try @pace }
+  pace = if rhythm.pace(@watch.given_lap) is some(own) and not own.joins_passes(lap) {
+    own
+  } else {
+    try @pace
+  }
+
   is_due = is_live(@watch, entry.key, rhythm, lap, @now) and fits(entry.key.total, pace, lap)
   if is_due and @watch.believes(entry.key) { (pace, lap) } else { none }
 }
@@ -128,7 +135,8 @@ pub fn Forecast.outlook(self, index: Size) -> Outlook {
   if doubt_about(@watch, edition, rhythm, known_lap, @now) is some(doubt) { return :unknown(doubt) }
 
   lap = known_lap else return :unknown(if @is_link_silent { :off_air } else { :learning })
-  own_pace = if rhythm.pace()?.joins_passes(lap) == true { none } else { rhythm.pace() }
+  heard_pace = rhythm.pace(@watch.given_lap)
+  own_pace = if heard_pace?.joins_passes(lap) == true { none } else { heard_pace }
   pace = own_pace else @pace else return :unknown(:learning)
   timetable = Timetable.of(edition.total, pace, lap, rhythm.latest, @now)
   :expected(timetable else return :unknown(:learning))

@@ -1,5 +1,6 @@
 // Learns when one edition goes by. The sender makes a *pass* through its pieces in ascending order,
-// at some *pace*, and comes back to them after a *lap*.
+// at some *pace*, and comes back to them after a *lap*. If the operator has *given* the lap's
+// length, that's what tells one pass from the next.
 import ./arrival { Piece }
 
 // Lines this close together may be out of order, or be a copy of one piece that came twice.
@@ -126,9 +127,10 @@ pub fn Rhythm.new(total: Piece, first: Sighting) -> Rhythm {
 
 fn stretch_of(piece: Piece, total: Piece) -> Int { (piece - 1) / total.ceil_div(stretches) }
 
+// The lap that the log shows, or none until the edition has been seen to go round.
 pub fn Rhythm.lap(self) -> Lap? { @stopwatch.lap }
 
-pub fn Rhythm.pace(self) -> Pace? { @pace_given(@lap()) }
+pub fn Rhythm.pace(self, given_lap: Lap?) -> Pace? { @pace_given(given_lap else @lap()) }
 
 // The current pass sets the pace once it has covered half as many pieces as the earlier one did, or
 // at once if that was really two.
@@ -144,7 +146,7 @@ fn Rhythm.pace_given(self, lap: Lap?) -> Pace? {
 }
 
 // `is_repeat` says whether this piece had arrived before.
-pub fn Rhythm.hear(edit self, seen: Sighting, is_repeat: Bool) {
+pub fn Rhythm.hear(edit self, seen: Sighting, is_repeat: Bool, given_lap: Lap?) {
   claim if not is_repeat { @lap() == (old self).lap() }
   claim @previous == seen
     and (@latest == seen or (@latest == old @latest and not (old self).is_next(seen)))
@@ -161,19 +163,21 @@ pub fn Rhythm.hear(edit self, seen: Sighting, is_repeat: Bool) {
 
   // The sender can't have gone round in less time than this one edition takes.
   claim if @lap() != (old self).lap() {
-    @lap() is some(lap) and @pace_given((old self).lap()) is some(pace) and fits(@total, pace, lap)
+    @lap() is some(lap)
+      and @pace_given(given_lap else (old self).lap()) is some(pace)
+      and fits(@total, pace, lap)
   }
 
   // A second piece gives the first pace, and then a timed piece's return gives the first lap.
   claim if (old self).is_next(seen) and (old self).lap() is none {
-    if (old self).pace() is none {
+    if (old self).pace(given_lap) is none {
       if seen.piece > old @latest.piece {
-        @pace() is some(pace)
+        @pace(given_lap) is some(pace)
           and pace.pieces == seen.piece - old @latest.piece
           and pace.time == seen.time - old @latest.time
       }
     } else if is_repeat and last_time is some(time) and Lap.of(seen.time - time) is some(gap) {
-      @pace_given(none) is some(pace) and (@lap() is not none) == fits(@total, pace, gap)
+      @pace_given(given_lap) is some(pace) and (@lap() is not none) == fits(@total, pace, gap)
     }
   }
 
@@ -182,13 +186,14 @@ pub fn Rhythm.hear(edit self, seen: Sighting, is_repeat: Bool) {
   @previous = seen
 
   if seen.time < @latest.time - jitter { return @restart_clock(seen) }
-  if is_echo or @is_straggler(seen) { return }
+  if is_echo or @is_straggler(seen, given_lap) { return }
 
   silence = seen.time - @latest.time
-  if seen.piece > @latest.piece and not hides_lap(silence, @lap()) {
+  if seen.piece > @latest.piece and not hides_lap(silence, given_lap else @lap()) {
     @longest_silence = max(@longest_silence, silence)
   } else {
-    (@earlier_pace, @earliest, @longest_silence) = (@pace(), seen, 0s)
+    pace = @pace(given_lap) else @first_guess(seen)
+    (@earlier_pace, @earliest, @longest_silence) = (pace, seen, 0s)
   }
 
   @latest = seen
@@ -198,11 +203,20 @@ pub fn Rhythm.hear(edit self, seen: Sighting, is_repeat: Bool) {
   if earlier.piece != seen.piece { return }
 
   // A lone piece may be a heartbeat, which is sent far more often than the loop goes round.
-  if is_repeat and @pace() is some(pace) {
+  if is_repeat and @pace(given_lap) is some(pace) {
     @stopwatch.measure(earlier.time, seen.time, @total, pace)
   }
 
   @stopwatch.marks[stretch] = seen
+}
+
+// A short given lap can part every piece from the next, but no repeat is believed without a pace.
+// So until there's a better one, the step to `seen` serves, though it may join two passes.
+fn Rhythm.first_guess(self, seen: Sighting) -> Pace? {
+  if @lap() is not none { return none }
+  pieces = try Piece.of(seen.piece - @latest.piece)
+  silence = seen.time - @latest.time
+  Pace { pieces, time: silence, longest_silence: silence }
 }
 
 // The log's clock has gone back, so no earlier time can be compared with a later one.
@@ -212,13 +226,13 @@ fn Rhythm.restart_clock(edit self, seen: Sighting) {
 }
 
 // Whether this is a late piece or a copy, since the sender can't have come round to it so soon.
-fn Rhythm.is_straggler(self, seen: Sighting) -> Bool {
+fn Rhythm.is_straggler(self, seen: Sighting, given_lap: Lap?) -> Bool {
   elapsed = seen.time - @latest.time
   if seen.piece > @latest.piece { return elapsed < 0s }
   if elapsed <= jitter { return true }
 
   // The margin is wide because the pace may be a poor guess.
-  pace = @pace() else return false
+  pace = @pace(given_lap) else return false
   way_round = pace.time_for(@total - (@latest.piece - seen.piece)) else return false
   elapsed < min(way_round / 4, max_lateness)
 }

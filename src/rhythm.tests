@@ -1,14 +1,19 @@
 import ./logs { start }
 
 // An edition of 10 pieces, which go by 2 s apart.
-type Listener { rhythm: Rhythm? = none, arrived: Set<Int> = Set(), turns: Size = 0 }
+type Listener {
+  rhythm: Rhythm? = none,
+  arrived: Set<Int> = Set(),
+  turns: Size = 0,
+  given_lap: Lap? = none,
+}
 
 fn Listener.hear(edit self, time: Duration, piece: Piece) {
   @turns += 1
   seen = Sighting { piece, time: start + time, turn: @turns }
   is_repeat = not @arrived.add(piece)
   if edit @rhythm is some(rhythm) {
-    rhythm.hear(seen, is_repeat)
+    rhythm.hear(seen, is_repeat, @given_lap)
   } else {
     @rhythm = Rhythm.new(10, seen)
   }
@@ -20,7 +25,7 @@ fn Listener.pass(edit self, time: Duration, pieces: [Piece] = all) -> ignorable 
   @rhythm?.lap()
 }
 
-fn Listener.time_per_piece(self) -> Duration? { (try @rhythm?.pace()).time_for(1) }
+fn Listener.time_per_piece(self) -> Duration? { (try @rhythm?.pace(@given_lap)).time_for(1) }
 
 const all: [Piece] = [1, 2, 3, 4, 5, 6, 7, 8, 9, 10]
 
@@ -98,6 +103,7 @@ test "a long edition is timed in little memory" {
     rhythm.hear(
       Sighting { piece: slot % 5000 + 1, time: start + 1s * slot, turn: slot },
       slot >= 5000,
+      none,
     )
   }
 
@@ -110,4 +116,25 @@ test "a long outage in the very first pass doesn't hide the passes after it" {
   listener.pass(12h, all[2..])
   listener.pass(12h + 60s)
   expect listener.pass(12h + 120s) == 60s and listener.time_per_piece() == 2s
+}
+
+test "a given lap tells two passes apart before any repeat" {
+  var listener = Listener { given_lap: 60s }
+  heard = each(1..=9)
+  listener.pass(0s, all[..heard])
+  expect listener.pass(60s, all[heard..]) is none and listener.time_per_piece() == 2s
+}
+
+test "a given lap tells two passes apart when an outage has made the log's lap too long" {
+  var listener = Listener { given_lap: 60s }
+  listener.pass(0s)
+  expect listener.pass(180s, [1]) == 180s
+  listener.pass(240s, [9])
+  expect listener.time_per_piece() == 2s
+}
+
+test "a repeat is noticed however short or long the given lap is" {
+  var listener = Listener { given_lap: each(1s, 20s, 60s, 168h) }
+  expect listener.pass(0s, if each(true, false) { all } else { [1, 10] }) is none
+  expect listener.pass(60s, [1]) == 60s and listener.time_per_piece() == 2s
 }

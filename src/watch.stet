@@ -1,7 +1,7 @@
 // All that the log has told us, edition by edition.
 import ./arrival { Arrival, Edition }
 import ./holes { Holes }
-import ./rhythm { Rhythm, Sighting }
+import ./rhythm { Lap, Rhythm, Sighting }
 
 // `repeats` counts the arrivals of pieces that were already here.
 pub type Transfer {
@@ -15,6 +15,8 @@ pub type Transfer {
 pub type Watch {
   // In the order that they were first heard.
   pub readonly transfers: Map<Edition, Transfer>,
+  // The loop's length, if the operator has said what it is.
+  pub readonly given_lap: Lap?,
   // The time on the log's last piece.
   pub readonly last_heard: Moment? = none,
   // How many pieces have arrived, counting repeats.
@@ -77,10 +79,10 @@ pub spec fn Watch.has_gained(self, earlier: Watch, arrival: Arrival) -> Bool {
   }
 }
 
-pub fn Watch.new() -> Watch {
-  claim result.transfers.is_empty()
+pub fn Watch.new(given_lap: Lap? = none) -> Watch {
+  claim result.transfers.is_empty() and result.given_lap == given_lap
 
-  Watch { transfers: Map() }
+  Watch { transfers: Map(), given_lap }
 }
 
 pub fn Watch.has(self, arrival: Arrival) -> Bool {
@@ -91,6 +93,7 @@ pub fn Watch.has(self, arrival: Arrival) -> Bool {
 }
 
 pub fn Watch.record(edit self, arrival: Arrival) {
+  claim @given_lap == old @given_lap
   claim @has_gained(old self, arrival)
   claim every edition: Edition {
     @transfers.has(edition) == ((old @transfers).has(edition) or edition == arrival.edition)
@@ -116,7 +119,7 @@ pub fn Watch.record(edit self, arrival: Arrival) {
   if edit @transfers.get(arrival.edition) is some(transfer) {
     is_repeat = not transfer.holes.fill(arrival.piece)
     if is_repeat { transfer.repeats += 1 }
-    transfer.rhythm.hear(seen, is_repeat)
+    transfer.rhythm.hear(seen, is_repeat, @given_lap)
   } else {
     var holes = Holes.new(arrival.edition.total)
     _ = holes.fill(arrival.piece)
