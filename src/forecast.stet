@@ -29,10 +29,11 @@ pub type Forecast {
   pub readonly now: Moment,
   pub readonly lap: Lap? = none,
   pub readonly pace: Pace? = none,
-  // The loop was known, but nothing at all has been heard for several laps.
+  // The lap was learned or given, but nothing at all has been heard for several laps.
   pub readonly is_link_silent: Bool = false,
 }
   claim if @lap is not none { @watch.has_seen_repeat() }
+  claim if @lap is some(lap) and @watch.given_lap is some(given) { lap == given }
 
 // Whether an edition is still being sent, going by this lap.
 pub spec fn is_live(watch: Watch, edition: Edition, rhythm: Rhythm, lap: Lap, now: Moment) -> Bool {
@@ -43,7 +44,7 @@ pub spec fn is_live(watch: Watch, edition: Edition, rhythm: Rhythm, lap: Lap, no
 pub spec fn is_looping(watch: Watch, index: Int, now: Moment) -> Bool {
   watch.transfers.entry_list().get(index) is some(entry)
     and entry.value.rhythm.lap() is some(lap)
-    and is_live(watch, entry.key, entry.value.rhythm, lap, now)
+    and is_live(watch, entry.key, entry.value.rhythm, watch.given_lap else lap, now)
 }
 
 // The loop is timed by its largest live edition, which is the least likely to be lost whole, or to
@@ -57,13 +58,17 @@ pub fn Forecast.new(watch: Watch, now: Moment) -> Forecast {
     if is_looping(watch, index, now) { result.lap is not none }
   }
 
-  claim if result.lap is not none {
+  claim if result.pace is not none or (result.lap is not none and watch.given_lap is none) {
     any index in 0..watch.transfers.size {
       rhythm = watch.transfers.value_at(index).rhythm
       is_looping(watch, index, now)
-        and result.lap == rhythm.lap()
+        and result.lap == (watch.given_lap else rhythm.lap())
         and result.pace == rhythm.pace(watch.given_lap)
     }
+  }
+
+  claim if watch.given_lap is some(given) {
+    result.is_link_silent == (watch.last_heard is some(time) and now - time > given * 3)
   }
 
   var forecast = Forecast { watch, now }, largest = 0, last_lap = 0s, last_turn = 0
@@ -73,7 +78,7 @@ pub fn Forecast.new(watch: Watch, now: Moment) -> Forecast {
       largest > 0 or _rest.has(watch.transfers.key_at(index)) or not is_looping(watch, index, now)
     }
 
-    lap = transfer.rhythm.lap() else continue
+    lap = lap_of(watch, transfer.rhythm) else continue
     turn = transfer.rhythm.previous.turn
     if turn > last_turn { (last_lap, last_turn) = (lap, turn) }
     if edition.total > largest and doubt_about(watch, edition, transfer.rhythm, lap, now) is none {
@@ -83,11 +88,22 @@ pub fn Forecast.new(watch: Watch, now: Moment) -> Forecast {
   }
 
   // The loop may once have been longer, so this goes by the lap of the edition that was heard last.
-  if last_lap > 0s and watch.last_heard is some(time) {
-    forecast.is_link_silent = now - time > last_lap * laps_to_wait
+  if (watch.given_lap else Lap.of(last_lap)) is some(lap) and watch.last_heard is some(time) {
+    forecast.is_link_silent = now - time > lap * laps_to_wait
+  }
+
+  // A learned lap is given up with the editions that showed it, but a given one outlasts them.
+  if watch.given_lap is some(given) and last_lap > 0s and not forecast.is_link_silent {
+    forecast.lap = given
   }
 
   forecast
+}
+
+// Returns none until the edition has gone round, since even a given lap has to wait for a repeat.
+fn lap_of(watch: Watch, rhythm: Rhythm) -> Lap? {
+  learned = try rhythm.lap()
+  watch.given_lap else learned
 }
 
 fn doubt_about(watch: Watch, edition: Edition, rhythm: Rhythm, lap: Lap?, now: Moment) -> Doubt? {
@@ -103,7 +119,7 @@ pub spec fn Forecast.timing(self, index: Int) -> (Pace, Lap)? {
   entry = try @watch.transfers.entry_list().get(index)
   rhythm = entry.value.rhythm
   own_lap = try (rhythm.lap() else @lap)
-  lap = min(own_lap, @lap else own_lap)
+  lap = @watch.given_lap else min(own_lap, @lap else own_lap)
   pace = if rhythm.pace(@watch.given_lap) is some(own) and not own.joins_passes(lap) {
     own
   } else {
@@ -119,6 +135,12 @@ pub fn Forecast.outlook(self, index: Size) -> Outlook {
   require index < @watch.transfers.size
   claim if result is :expected(_) { @watch.has_seen_repeat() }
 
+  // However long the log's laps seem, no piece is said to be more than one given lap away.
+  claim if result is :expected(timetable) and @watch.given_lap is some(given) {
+    lead = max(@watch.transfers.value_at(index).rhythm.latest.time - @now, 0s)
+    every piece in 1..=timetable.total { timetable.wait_for(piece) <= given + lead }
+  }
+
   // Every live edition that fits the lap has a countdown, which runs from its own latest piece.
   claim (result is :expected(_)) == (@timing(index) is not none)
   claim if result is :expected(timetable) and @timing(index) is some((pace, lap)) {
@@ -131,8 +153,10 @@ pub fn Forecast.outlook(self, index: Size) -> Outlook {
   if @watch.is_cut_short(edition, transfer) { return :unknown(:cut_short) }
 
   rhythm = transfer.rhythm
-  known_lap = shorter(rhythm.lap(), @lap)
-  if doubt_about(@watch, edition, rhythm, known_lap, @now) is some(doubt) { return :unknown(doubt) }
+  known_lap = shorter(lap_of(@watch, rhythm), @lap)
+  if doubt_about(@watch, edition, rhythm, @watch.given_lap else known_lap, @now) is some(doubt) {
+    return :unknown(doubt)
+  }
 
   lap = known_lap else return :unknown(if @is_link_silent { :off_air } else { :learning })
   heard_pace = rhythm.pace(@watch.given_lap)

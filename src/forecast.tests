@@ -41,8 +41,8 @@ fn Link.lap(edit self) {
   @send("c v1", 5, [2])
 }
 
-fn link_after(laps: Int) -> Link {
-  var link = Link {}
+fn link_after(laps: Int, given_lap: Lap? = none) -> Link {
+  var link = Link { watch: Watch.new(given_lap) }
   for _ in 0..laps { link.lap() }
   link
 }
@@ -240,8 +240,9 @@ type Few = Int where 0 <= it <= 3
 test "however wild the log, a countdown is at most a lap" (
   lines: List<(Duration, Few, Few)>,
   later: Duration,
+  given_lap: Lap?,
 ) {
-  var watch = Watch.new(), time = start
+  var watch = Watch.new(given_lap), time = start
   for (step, file, quarter) in lines {
     total = [1, 4, 5000, Int.max_value()][file]
     time += step
@@ -253,7 +254,89 @@ test "however wild the log, a countdown is at most a lap" (
   for turn in forecast.order() {
     transfer = watch.transfers.value_at(turn.index)
     :expected(timetable) = forecast.outlook(turn.index) else panic("it's in the loop")
-    lap = shorter(transfer.rhythm.lap(), forecast.lap) else panic("it has a lap")
+    lap = given_lap else shorter(transfer.rhythm.lap(), forecast.lap) else panic("it has a lap")
     if timetable.until_complete(transfer.holes) is some(wait) { expect 0s <= wait <= lap + 2s }
   }
+}
+
+test "a given lap waits for a repeat, and then starts every countdown" {
+  var link = link_after(1, 30s)
+  expect link.report() == "learning learning learning"
+  link.send("a v1", 10)
+  expect link.report() == "done 4s 17s"
+}
+
+test "three given laps of silence put an edition off air and then the link, repeat or none" {
+  laps = each(1, 2)
+  var link = link_after(laps, 100s)
+  link.time += 300s
+  expect link.report() == "off_air off_air {if laps == 1 { "learning" } else { "{97s}" }}"
+  expect not Forecast.new(link.watch, start + link.time).is_link_silent
+
+  link.time += 1ms
+  forecast = Forecast.new(link.watch, start + link.time)
+  expect link.report() == "off_air off_air off_air"
+  expect forecast.is_link_silent and forecast.lap is none
+}
+
+test "a given lap outlasts the edition that repeated" {
+  var link = Link { watch: Watch.new(10s) }
+  for _ in 0..2 { link.send("a v1", 10) }
+  link.send("a v2", 10, [4])
+  expect link.report() == "replaced 4s"
+}
+
+test "a file that's sent twice in each lap goes by the given one too" {
+  var link = Link { watch: Watch.new(28s) }
+  for _ in 0..3 {
+    for file in ["a v1", "b v1"] {
+      link.send("index v1", 4, [2])
+      link.send(file, 10, [7])
+    }
+  }
+
+  expect link.report() == "16s 11s 25s"
+}
+
+type Outages = List<Few> where 1 <= it.size <= 5
+
+test "with the true lap given, no outage or loss puts a countdown off" (
+  totals: Totals,
+  outages: Outages,
+  seed: u32,
+) {
+  lap = 1s * totals.sum()
+  var rng = random.new(seed), link = Link { watch: Watch.new(lap) }
+  for turn in 0..=outages.size {
+    if turn > 0 { link.time += lap * outages[turn - 1] }
+
+    // Pieces 5 and 6 get through in the last two laps that are heard, and piece 8 never does.
+    is_late = turn >= outages.size - 1
+    for file, total in totals {
+      lost = List.filled_by(total, i => i + 1).filter(piece => {
+        piece == 8 or (not (is_late and piece is 5 | 6) and rng.below(10) > 0)
+      })
+
+      link.send("{file} v1", total, lost)
+    }
+  }
+
+  link.time += 1s
+  waits = link.watch.transfers.map((edition, transfer) => {
+    file = edition.file.to_int() else panic("files are numbered")
+    holes = transfer.holes.list()
+    "{1s * (totals[..file].sum() + holes[holes.size - 1].last - 1)}"
+  })
+
+  expect link.report() == waits.join(" ")
+}
+
+test "two pieces that are a given lap apart don't make the next pass look like late copies" {
+  var link = Link { watch: Watch.new(25s) }
+  passes: List<List<Int>> = [[24], [25], [4, 5, 6, 18], [5, 6, 13, 14]]
+  for heard in passes {
+    link.send("a v1", 25, List.filled_by(25, i => i + 1).filter(piece => not heard.has(piece)))
+  }
+
+  expect link.report() == "23s"
 }

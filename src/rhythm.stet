@@ -233,6 +233,7 @@ fn Rhythm.is_straggler(self, seen: Sighting, given_lap: Lap?) -> Bool {
 
   // The margin is wide because the pace may be a poor guess.
   pace = @pace(given_lap) else return false
+  if pace.joins_passes(given_lap) { return false }
   way_round = pace.time_for(@total - (@latest.piece - seen.piece)) else return false
   elapsed < min(way_round / 4, max_lateness)
 }
