@@ -8,6 +8,7 @@ import ./delivery { Delivery }
 import ./follower { Follower }
 import ./older { OlderLog }
 import ./request
+import ./rhythm { Lap }
 import ./watch { Watch }
 
 // A long log is read a few chunks at a time, so that keys are answered meanwhile.
@@ -47,13 +48,18 @@ pub type App {
   list_file: ListFile? = none,
 }
 
-pub fn App.new(log: Path, request_file: Path) -> App {
-  App { log, request_file, watch: Watch.new(), follower: Follower.new() }
+pub fn App.new(log: Path, request_file: Path, given_lap: Lap? = none) -> App {
+  App { log, request_file, watch: Watch.new(given_lap), follower: Follower.new() }
 }
 
 // Fails if one of the older logs can't be used.
-pub fn App.with_older_logs(log: Path, take older_names: List<Path>, request_file: Path) -> App {
-  var state = App.new(log, request_file)
+pub fn App.with_older_logs(
+  log: Path,
+  take older_names: List<Path>,
+  request_file: Path,
+  given_lap: Lap? = none,
+) -> App {
+  var state = App.new(log, request_file, given_lap)
   state.hold_live_log()
   state.older_logs = older.open_all(older_names, log)
   state.older_names = older_names

@@ -1,4 +1,4 @@
-// onewaywatch LOG [OLDER...] [--expect LIST] [--request FILE]
+// onewaywatch LOG [OLDER...] [--expect LIST] [--lap LENGTH] [--request FILE]
 //
 // Shows what has arrived over a one-way link, until the operator quits.
 import cli
@@ -9,6 +9,7 @@ import terminal
 import extra/term_ui as ui
 import ./app { App }
 import ./delivery { BadList }
+import ./lap_length { LapLength }
 import ./older { NotALog }
 import ./view
 
@@ -27,10 +28,13 @@ data Options {
   log: cli.File,
   older: List<cli.File>,  // rotated logs, whose pieces count too
   list: cli.File?,        // the editions that should arrive, as lines of FILE EDITION TOTAL
+  lap: LapLength?,        // how long the sender's loop takes, as 80, 1:20 or 1:05:00
   request: cli.File?,     // where to save the resend request (default: resend-request.txt)
 }
 
-Options is cli.Cli { log as "LOG", older as "OLDER", list as "--expect LIST" }
+Options is cli.Cli {
+  log as "LOG", older as "OLDER", list as "--expect LIST", lap as "--lap LENGTH"
+}
 
 // How long the program has to finish after a signal such as SIGTERM.
 const time_to_stop = 5s
@@ -55,7 +59,8 @@ fn main() -> u8 {
   options = cli.read<Options>("onewaywatch") catch e { return cli.report(e) }
   request_file: Path = options.request?.path() else "resend-request.txt"
   older_names = options.older.map(file => file.path())
-  var state = App.with_older_logs(options.log.path(), older_names, request_file) catch e {
+  lap = options.lap?.lap
+  var state = App.with_older_logs(options.log.path(), older_names, request_file, lap) catch e {
     return match e {
       io.Error(failure) => io.report(1, "onewaywatch: {failure}")
       NotALog(file) =>

@@ -4,6 +4,7 @@ import random
 import sockets { FakeSignals }
 import system { FakeDisk, FakeEnv, FakeLog, FakeStdin, FakeStdout }
 import unix { FakeTerminal }
+import extra/tui
 import ./logs { log_of, pieces_asked }
 
 with Env = FakeEnv { vars: Map(), arguments: ["receiver.log"] },
@@ -185,4 +186,37 @@ test "the request never overwrites the list, and the screen says why" {
   Stdin.after(2s, "q")
   expect main() == 0 and io.read_text("list") == odd_list
   expect Stdout.out.contains("overwrite the list")
+}
+
+// What the terminal showed just before it was put back.
+fn last_screen() -> Text {
+  var pane = tui.Pane.new(80, 24, 0)
+  _ = pane.push(Stdout.out.cut_bytes("\x1b[?1049l").0)
+  pane.frame(0).text()
+}
+
+test "the loop's line has the length that --lap gives" {
+  run_as_written()
+  (length, shown) = each(
+    ("1:20", "1:20"),
+    ("80", "1:20"),
+    ("0:01:20", "1:20"),
+    ("1:00:00", "1:00:00"),
+    ("60:00", "1:00:00"),
+    ("1", "0:01"),
+    ("168:00:00", "168:00:00"),
+  )
+  now = Clock.now()
+  io.save("log", "{now - 160s} a v1 2/4\n{now - 150s} a v1 3/4\n{now} a v1 2/4\n")
+  Env.arguments = ["log", "--lap", length]
+  Stdin.after(1s, "q")
+  expect main() == 0 and last_screen().contains("Loop of {shown} (given):")
+}
+
+test "it doesn't start with any other length, and names --lap" {
+  length =
+    each("0", "0:00", "1:5", "1:60", ":20", "1.5", "80s", "1:00:00:00", "168:00:01", "", "-5")
+  Env.arguments = ["log", "--lap", length]
+  expect main() == 2 and Stdout.out.is_empty()
+  expect Log.lines.any(line => line.contains("--lap"))
 }

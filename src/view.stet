@@ -183,7 +183,8 @@ fn loop_order(forecast: Forecast) {
     return ui.label("Loop: waiting for it to repeat", style: look.muted)
   }
 
-  var runs: List<Run> = [Run { text: "Loop of {look.clock((lap + 500ms).round_down(1s))}: " }]
+  mark = if forecast.watch.given_lap is none { "" } else { " (given)" }
+  var runs: List<Run> = [Run { text: "Loop of {look.clock((lap + 500ms).round_down(1s))}{mark}: " }]
   for place, turn in forecast.order().first_items(turns_shown) {
     file = forecast.watch.transfers.key_at(turn.index).file
     if place > 0 { runs.push(Run { text: " → ", style: look.muted }) }
