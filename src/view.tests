@@ -346,8 +346,10 @@ type Length = Int where 1 <= it <= 30
 test "after each line of any log, the screen agrees with a plain set of pieces" (
   length: Length,
   seed: u32,
+  lap: Length,
 ) {
-  var rng = random.new(seed), desk = Desk.new(), arrived = Map<(Text, Int), Set<Int>>()
+  var desk = Desk.new(lap: each(none, Lap.of(1s * lap)))
+  var rng = random.new(seed), arrived = Map<(Text, Int), Set<Int>>()
 
   // Each piece is in here three times, so the first repeat can come early or late.
   var once = editions.flat_map(((name, total)) => List.filled_by(total, i => (name, total, i + 1)))
@@ -418,7 +420,7 @@ test "on a steady link, each countdown on the screen is the sender's own time" (
   may_be_copy = last_piece == 1 and io.read_text("log").contains("{start - 1s} f{last_file} ")
   last_file_turn: Text = if may_be_copy { "now" } else { "on air" }
 
-  var desk = Desk.new()
+  var desk = Desk.new(lap: each(none, Lap.of(1s * pace * playlist.size)))
   for file, total in totals {
     // Play one more lap, to see how long each missing piece takes to come.
     var waits = Map<Int, Text>()
@@ -908,6 +910,7 @@ type Slots = Int where 0 <= it <= 60
 test "with any list, the screen and the request agree with a plain ledger" (
   slots: Slots,
   seed: u32,
+  lap: Length,
 ) {
   var rng = random.new(seed), choices = sent_editions.map(((name, total)) => ("{name}", total))
   rng.shuffle(edit choices)
@@ -921,7 +924,8 @@ test "with any list, the screen and the request agree with a plain ledger" (
   var ledger = Ledger { listed: Map.of_pairs(wanted).into_list() }
 
   append("")
-  var desk = Desk.new(list: ledger.listed.map(((name, total)) => "{name} {total}\n").join(""))
+  list = ledger.listed.map(((name, total)) => "{name} {total}\n").join("")
+  var desk = Desk.new(list: list, lap: each(none, Lap.of(1s * lap)))
   for slot in 0..slots {
     (edition, piece) = playlist[slot % playlist.size]
     desk.wait(1s)
@@ -1024,4 +1028,19 @@ test "a given lap is believed even if it's far longer than the log's" {
   var desk = Desk.new(lap: 1h)
   expect desk.screen().contains("Loop of 1:00:00 (given): ")
   expect desk.listed_files() == ["a v1 3/4 59:45 59:45", "b v1 3/4 57:55 57:55"]
+}
+
+test "a given lap starts no countdown from one pass, an echo, a copy or a file of one piece" {
+  extra: List<Str> = each([], ["b v1 4/4"], ["b v1 3/4"], ["c v1 1/1", "d v1 1/1", "c v1 1/1"])
+  append(aged_log(hidden_lap[..6]) + log_of(extra, -104))
+  io.save("copy", io.read("log"))
+  var desk = Desk.new(older: ["copy"], list: "a v1 4\nb v1 4", lap: 80s)
+  expect desk.screen().contains("Loop: waiting for it to repeat")
+  expect desk.listed_files()[..2] == ["a v1 3/4 learning", "b v1 3/4 learning"]
+  expect desk.delivery() == "0 of 2 complete, Delivery: no estimate for 2 files"
+  expect desk.listed_holes() == "1"
+
+  append(aged_log(hidden_lap[6..]))
+  desk.wait(1s)
+  expect desk.delivery() == "0 of 2 complete, Delivery in 1:04"
 }

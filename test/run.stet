@@ -170,6 +170,17 @@ fn watch_large_delivery() {
   })
 }
 
+// Opens that delivery again with the longest lap, and an older log that has a repeat.
+fn give_lap() {
+  now = Clock.now()
+  io.save("first.log", "{now - 1h} a v1 1/3\n{now - 59m} a v1 2/3\n{now} a v1 1/3\n")
+  io.rename("old_lists", "lists")
+  run(delivery_command(["first.log", "--lap", "168:00:00"]), (terminal, edit screen) => {
+    wait_for(terminal, edit screen, "Loop of 168:00:00 (given): a on air")
+    wait_for(terminal, edit screen, "Delivery complete")
+  })
+}
+
 // The program is given `operand`, which leads to `log`, and that's then moved to `moved_to`.
 data Rotation { operand: Path, log: Path, moved_to: Path, answer: Text }
 
@@ -209,6 +220,7 @@ fn main() {
   restart_after_rotation(program)
   io.remove(request_file)
   watch_large_delivery()
+  give_lap()
   io.remove(request_file)
 
   for rotation in rotations() {
