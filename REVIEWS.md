@@ -42,3 +42,43 @@ I saw each of these. They're documented, or could be deliberate, but could hurt 
 - **`onewaywatch log*` follows log.1 if log is away at the start,** as it may be just after a rotation. Pieces in the new log are then requested, with no warning. README.md recommends this form.
 - **Two editions of a file that are both listed and both sent:** after the first lap, the earlier reads "replaced", so the delivery has no estimate.
 - **Nothing can be requested until the live log exists,** even with a list. So if the receiver makes its log at the first piece, a delivery that's lost whole can't be asked for.
+
+## 2027-01-08, a second review, of 84661c1
+The code is the same as above, so I looked elsewhere, and found four more bugs, numbered on from those. I ran the built program in tmux. Times are given as above, and one piece goes each second from 0, unless it says otherwise.
+
+### What I tried
+These showed no bug:
+- 300 random steady senders without `--lap`, losing up to three pieces in ten. Some log whole seconds, rest between laps, send their files side by side or say each piece twice. "Complete in" was within 2 s in all 1,150 rows that I compared, which left out any with a piece due within 2 s of now.
+- The keys, singly and in bursts, clicks and the wheel, four signals, a closed terminal, and input or output that isn't a terminal.
+- Saving while the log grows by up to 160,000 lines a second, with a write that fails partway, to devices and odd paths, and after the folder of the request, the list or an older log has gone.
+- Rotating five times by copying over a named older log and emptying the live one. A log's clock that steps an hour either way, two laps on.
+- Names with joiners, wide spaces or control codes, a wide row below 3,000 narrow ones, and 50 MB of zeros inside a log.
+
+### Bugs, worst first
+**6. When the largest file leaves the loop, the old lap is kept for three of its lengths, however often the new loop goes round.** The sender does three laps of `a v1` (10 pieces) and `big v1` (590). From 1800 it sends just a and `b v1` (10), a lap of 0:20. From 3000, `b v2` (10) takes b v1's place, and its piece 5 is lost. The list is `b v2 10`, and there's no `--lap`.
+- Right, at 3025: "Loop of 0:20" and "Delivery in 0:09", as it says with `--lap 20`, or if big was never sent. The new loop has gone round 61 times. NOTES.md says that a shorter lap is learned at the next repeat, and README.md allows wrong countdowns only until the loop has gone round again.
+- Got: "Loop of 10:00: a on air → big on air → b 9:45" and "Delivery in 9:49". The lap was still 10:00 at 3595, and right at 3605.
+- It also hits a file that has itself repeated, if the lap grows. Send three laps of a and `big v1` (90), and then a, `c v1` (70) and `d v1` (70), always losing a's piece 5. At 470 and 590 it says "Loop of 1:40", with 1:24 and 1:04 for a. Right is "Loop of 2:30", with 2:14 and 0:14. If big stays while the lap grows as much, it's right at 470.
+
+**7. One line in each lap that's written a little late keeps the countdowns from ever starting.** `a v1` (100) has the loop to itself, and its piece 5 is always lost. Every line has its true time, but in each lap the line for piece 30 is written after those for 31 and 32, as a receiver with several threads might do.
+- Right, at 1050: "Loop of 1:40" and 0:54. It says so if the lines are in order, or if the late one is dated when it's written. Ten laps have been heard, the pieces went in ascending order at an even pace, and the clocks agree.
+- Got: "Loop: waiting for it to repeat" and "learning", with or without `--lap 100`.
+- It was also still waiting after ten laps, in five runs of five, with 10,000 pieces at 100 a second and a random one line in 1,000 written 1.5 s late.
+
+**8. No request can be saved once the live log's folder has gone.** Run `onewaywatch d/log` on a log with a missing piece. Once it's on the screen, do `mv d d.1` or `rm -r d`, and press `s`.
+- Right: the request is saved, as it is when just the log is deleted, or the folder of an older log or the list. The log has been read to its end, and none of NOTES.md's reasons to refuse applies. After `rm -r d`, the screen has the only record of what's missing.
+- Got: "Not saved: d/log: access is denied", though no permission is lacking, and nothing says that the log has gone. `mkdir d` lets the save through.
+
+**9. If the log is replaced by a copy of itself, a replaced edition gets a countdown, and so does the delivery.** The sender does two laps of `a v1` (10) and `b v1` (70), losing a's piece 5. From 160, `a v2` takes a v1's place. The list is `a v1 10`. Run `onewaywatch log --expect list` at 200, and do `cp log t; mv t log`, as rsync or an editor would.
+- Right: as before the copy, "replaced" and "Delivery: no estimate for 1 file". The log's bytes are the same, and a v1 hasn't been heard since v2 appeared. It stays right if an empty older log is named too.
+- Got: "Delivery in 0:43" for a piece that won't come, and both editions in the loop's line. "9 repeats ignored" became 27.
+
+### For the owner to decide
+I saw each of these too.
+- **A second `--expect` drops the first list without a word.** With `--expect l1 --expect l2`, it says "Delivery complete" and requests nothing, though nothing on l1 has arrived.
+- **A small index that's sent between the files spoils the whole first lap.** Send `i` (2 pieces) before each of six files of 18, a lap of 2:00. At 110 it says "Loop of 0:20", two files read "off air", and the other four have 0:16 for pieces that are 0:56 to 1:56 away. It's right at 230. README.md allows one file's repeat to start every countdown.
+- **A log that's padded with zeros and filled in place isn't followed,** as with a receiver that maps its log into memory. A piece that's written there after the start is requested, with no warning.
+- **A live log that's deleted while in use isn't reported.** The countdowns go on. NOTES.md says that the screen tells of a missing log, but that holds only if it was never opened.
+- **A live log whose lines end in CR alone reads "No pieces yet",** with no skipped lines, and the request asks for nothing.
+- **One wrong date can swap the older logs.** If log.1's first line is dated 1970, as after a reboot, it's read before log.2, and an edition that's new in log.1 reads "replaced" by the older one.
+- **Long names lose their ends in the list.** At 80 columns, two kernel packages both read `pool/main/l/li… sha256:9f3c…`, so each has to be chosen to tell which it is.
