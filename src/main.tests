@@ -220,3 +220,24 @@ test "it doesn't start with any other length, and names --lap" {
   expect main() == 2 and Stdout.out.is_empty()
   expect Log.lines.any(line => line.contains("--lap"))
 }
+
+test "a second list doesn't hide the first" {
+  run_as_written()
+  io.save("log", log_of(["b v1 1/1"]))
+  io.save("l1", "a v1 3\n")
+  io.save("l2", "b v1 1\n")
+  Env.arguments = ["log", "--expect", "l1", "--expect", "l2"]
+  Stdin.after(1s, "q")
+  expect main() == 2 and Stdout.out.is_empty()
+  expect Log.lines.any(line => line.contains("--expect"))
+}
+
+test "two lists can be joined into one" {
+  run_as_written()
+  io.save("log", log_of(["b v1 1/1"]))
+  io.save("both", "a v1 3\n" + "b v1 1\n")
+  Env.arguments = ["log", "--expect", "both"]
+  Stdin.after(1s, "sq")
+  expect main() == 0 and last_screen().contains("1 of 2 complete")
+  expect io.read_text("resend-request.txt").lines()[1] == "a v1 1-3/3"
+}
