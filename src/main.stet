@@ -56,7 +56,7 @@ fn run_on_screen(edit state: App) -> ui.Ending {
 }
 
 fn main() -> u8 {
-  options = cli.read<Options>("onewaywatch") catch e { return cli.report(e) }
+  options = cli.read<Options>("onewaywatch", reject_repeats: true) catch e { return cli.report(e) }
   request_file: Path = options.request?.path() else "resend-request.txt"
   older_names = options.older.map(file => file.path())
   lap = options.lap?.lap

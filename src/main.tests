@@ -232,6 +232,16 @@ test "a second list doesn't hide the first" {
   expect Log.lines.any(line => line.contains("--expect"))
 }
 
+test "no option may be given twice, even with the same value" {
+  (option, first, other) =
+    each(("--expect", "l1", "l2"), ("--lap", "5", "80"), ("--request", "r1", "r2"))
+  Env.arguments = ["log"]
+  Env.arguments.append(if each(true, false) { [option, first] } else { ["{option}={first}"] })
+  Env.arguments.append([option, each(first, other)])
+  expect main() == 2 and Stdout.out.is_empty()
+  expect Log.lines.any(line => line.contains("{option} was given twice"))
+}
+
 test "two lists can be joined into one" {
   run_as_written()
   io.save("log", log_of(["b v1 1/1"]))
