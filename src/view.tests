@@ -1044,3 +1044,39 @@ test "a given lap starts no countdown from one pass, an echo, a copy or a file o
   desk.wait(1s)
   expect desk.delivery() == "0 of 2 complete, Delivery in 1:04"
 }
+
+test "a piece that's added to a log that was moved aside counts, until a new one has a sound line" {
+  append(log_of(["a v1 1/2"]))
+  var desk = Desk.new()
+  io.rename("log", "log.1")
+  opening = each("", "# rotated\n", "\n", "logfile turned over\n")
+  is_damaged = opening.starts_with("logfile")
+  append(opening)
+  desk.wait(1s)
+  expect desk.screen().contains("Skipped 1 line.") == is_damaged
+
+  io.append_lines("log.1", log_of(["a v1 2/2"], 1))
+  desk.wait(1s)
+  expect desk.screen().contains("1 of 1 complete") and desk.request().is_empty()
+
+  desk.receive(["b v1 1/1"])
+  expect desk.screen().contains("2 of 2 complete")
+  expect desk.screen().contains("Skipped 1 line.") == is_damaged
+  expect desk.screen().contains(" 0 repeats") and desk.press(down).contains(" 0 repeats")
+}
+
+test "a log that was moved aside is followed through a second rotation" {
+  append(log_of(["a v1 1/3"]))
+  var desk = Desk.new()
+  for _ in 0..2 {
+    if io.exists("log.1") { io.rename("log.1", "log.2") }
+    io.rename("log", "log.1")
+    append("# rotated\n")
+    desk.wait(1s)
+    _ = desk.screen()
+  }
+
+  io.append_lines("log.2", log_of(["a v1 2/3"], 2))
+  desk.receive(["", "b v1 1/1"])
+  expect desk.request() == ["a v1 3/3"]
+}
