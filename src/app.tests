@@ -336,3 +336,50 @@ test "only whole, sound lines count, through damage, cut writes and rotation" (
 
   save_and_compare(edit state, edit receiver)
 }
+
+type Move = rotate | scribble | reopen | write_piece | look
+type Moves = List<Move> where it.size <= 40
+
+// What a rotator may put in a new log, and how many lines of that are damaged.
+const scribbles = [("# rotated\n", 0), ("\n", 0), ("logfile turned over\n", 1), ("# half a li", 0)]
+
+test "every piece counts, in order, however long the receiver takes to follow a rotation" (
+  moves: Moves,
+  seed: u32,
+) {
+  // The receiver writes to `held`, whatever that's called by now.
+  var held = io.open_to_write("log"), is_held_live = true, is_mid_line = false
+  var rng = random.new(seed), written = List<Text>(), damaged = 0
+  var state = App.new("log", "request")
+  state.poll()
+  for turn, move in moves {
+    match move {
+      :rotate => {
+        // A log that came and went between two polls could never be found.
+        state.poll()
+        io.rename("log", "log.{turn}")
+        append("log", "")
+        (is_held_live, is_mid_line) = (false, false)
+      }
+      :scribble => if not is_held_live and not is_mid_line {
+        (text, count) = scribbles[rng.below(scribbles.size)]
+        append("log", text)
+        (damaged, is_mid_line) = (damaged + count, not text.ends_with("\n"))
+      }
+      :reopen => {
+        if is_mid_line { append("log", "ne\n") }
+        (held, is_held_live, is_mid_line) = (io.open_to_write("log"), true, false)
+      }
+      :write_piece => {
+        held.add(log_of(["f{turn} v1 1/2"], turn))
+        written.push("f{turn}")
+      }
+      :look => state.poll()
+    }
+  }
+
+  _ = state.save_request(start)
+  expect pieces_asked(io.read_text("request")) == written.map(file => "{file} v1 2/2")
+  expect state.watch.transfers.all((_, transfer) => transfer.repeats == 0)
+  expect (state.skipped?.count else 0) == damaged
+}
