@@ -2,6 +2,7 @@
 
 ## Open questions about the spec
 - Should `--lap` start the countdowns before a repeat? Its ticket doesn't say so, and SPEC.md and rule 4 forbid it, so they still wait for one. "Off air" and "the link is silent" aren't countdowns, so they don't wait.
+- Does rule 11 cover a log that never had a sound line, and has been rotated twice and deleted? It's let go, unless it's the oldest that's followed, or an idle link would use up the open files. Only a receiver that's still writing to that deleted file would lose by it.
 
 ## Rules that must always hold
 1. A file is called complete only when every piece of one edition has arrived. Pieces of different editions never add up.
@@ -14,6 +15,7 @@
 8. The delivery has no countdown unless every unfinished listed edition has one, and it's never shorter than any of theirs.
 9. With `--lap`, every countdown goes by the given length, however long or short the laps in the log seem.
 10. `--lap` never changes which pieces count, which files are complete, or what's requested.
+11. A new log with no sound line never stops the old one's pieces from counting.
 
 ## Other rules
 - An edition is a file's name, its tag and its total together. A line with another total gets a row of its own.
@@ -27,6 +29,7 @@
 - An older log stays open until the program quits, so lines that are added to it still count, even once it's renamed. If it's deleted, its space isn't freed until then, and the system's limit on open files is also the limit on older logs.
 - Once an older log is named, logs that begin with the same sound line are taken for copies of one, and the lines that they share aren't counted as repeats. Damaged lines are counted in each. A file that holds a later part of another log isn't known for a copy, so its lines are repeats.
 - An older log whose only line for a piece lacks its newline has no sound line, so the program doesn't start.
+- A log that was moved aside is followed even while the new one can't be opened, though a save is then refused.
 - When the log is rotated or emptied, the pieces that were already read still count, until the program quits. Lines that are wiped before they're read are lost, and so is a line that a rotation cuts in two, or a log that comes and goes between two looks, which are 200 ms apart. Zero bytes at the start of the log are ignored.
 - A save replaces the earlier request whole, even when nothing is missing. It's refused until every log has been read to its end, and if the request's file is a log. That's both a name on the command line and any file that has been read under it, even an empty one.
 - A save is refused at the list's name, even once the list has been moved or replaced, and wherever the file that was read has gone.

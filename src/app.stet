@@ -17,7 +17,7 @@ const chunks_per_poll = 16
 pub type Reading = behind | up_to_date | stuck(io.Error)
 
 // The lines that were skipped, and what was wrong with the last of them. Logs are numbered from 0
-// in the order that they're read, so the live one comes last.
+// in the order that they're read, so those that have had the live one's name come last.
 pub data Skipped { count: Size, log: Size, line_number: Size, damage: Damage }
 
 pub table Refusal | message: Str {
@@ -80,7 +80,7 @@ fn App.hold_live_log(edit self) {
   @follower.open_if_new(@log) catch _ {}
 }
 
-// Returns none for the live log's number.
+// Returns none for the number of a log that has had the live one's name.
 pub fn App.older_log_name(self, log: Size) -> Text? { @older_logs.get(log)?.path.display() }
 
 // Takes in some of what has been added to the logs.
@@ -94,7 +94,7 @@ fn App.catch_up(edit self) -> Bool {
   var chunks = 0
   for index, edit log in @older_logs {
     while log.read_chunk((number, line) => {
-      record_line(edit @watch, edit @skipped, edit @copies, index, number, line)
+      _ = record_line(edit @watch, edit @skipped, edit @copies, index, number, line)
     }) {
       chunks += 1
       if chunks == chunks_per_poll { return false }
@@ -102,8 +102,8 @@ fn App.catch_up(edit self) -> Bool {
   }
 
   for _ in chunks..chunks_per_poll {
-    has_more = @follower.read_chunk(@log, (number, line) => {
-      record_line(edit @watch, edit @skipped, edit @copies, @older_logs.size, number, line)
+    has_more = @follower.read_chunk(@log, (log, number, line) => {
+      record_line(edit @watch, edit @skipped, edit @copies, @older_logs.size + log, number, line)
     })
 
     if not has_more { return true }
@@ -112,6 +112,7 @@ fn App.catch_up(edit self) -> Bool {
   false
 }
 
+// Returns true if the line is sound.
 fn record_line(
   edit watch: Watch,
   edit skipped: Skipped?,
@@ -119,25 +120,28 @@ fn record_line(
   log: Size,
   line_number: Size,
   line: [u8],
-) {
+) -> Bool {
+  claim result == any heard: Arrival { arrival.spells(line, heard) }
+
   // A sound line adds its own piece, and any other line changes nothing in the watch.
   claim every heard: Arrival {
     if arrival.spells(line, heard) { watch.has_gained(old watch, heard) }
   }
 
-  claim (any heard: Arrival { arrival.spells(line, heard) }) or identical(watch, old watch)
+  claim result or identical(watch, old watch)
 
   if line_number == 1 and edit copies is some(known) { known.restart(log) }
   parsed = arrival.parse(line) catch damage {
     skipped = Skipped { count: (skipped?.count else 0) + 1, log, line_number, damage }
-    return
+    return false
   }
 
-  piece = parsed else return
+  piece = parsed else return false
 
   // A copy's line isn't a repeat. But even a log that's wrongly taken for a copy loses no piece.
-  if edit copies is some(known) and known.note(log, piece) and watch.has(piece) { return }
+  if edit copies is some(known) and known.note(log, piece) and watch.has(piece) { return true }
   watch.record(piece)
+  true
 }
 
 // Saves the resend request over any earlier one, and returns its summary.

@@ -1,4 +1,5 @@
 // Follows a log that another program is writing, as `tail -F` does, from its first line.
+import file_details
 import io
 import system
 
@@ -18,50 +19,70 @@ pub type Place {
 
 pub fn Place.new() -> Place { Place {} }
 
-// The first of `files` is being read. The others have had the log's name since, and are held open
-// in case they're moved aside too. `closed` has those that were let go, as they last were.
-pub type Follower { files: List<io.File>, place: Place, closed: List<system.Stat> = [] }
+// A file that has had the log's name. They're numbered from 0, in the order that they had it.
+type Log { number: Size, file: io.File, place: Place = Place {}, has_sound_line: Bool = false }
 
-pub fn Follower.new() -> Follower { Follower { files: [], place: Place {} } }
+// `logs` are those that the receiver may be writing, oldest first. `closed` has those that were let
+// go, as they last were.
+pub type Follower { logs: List<Log>, closed: List<system.Stat> = [] }
 
-// Reads the next chunk of the log, and passes each line that it finishes to `handle`, with its
-// number. Returns false if there was nothing more to read.
-pub fn Follower.read_chunk(edit self, path: Path, handle: fn(Size, [u8])) -> Bool {
-  @open_if_new(path)
+pub fn Follower.new() -> Follower { Follower { logs: [] } }
 
-  // A receiver goes on writing to its old log until it has begun the new one. This comes before the
-  // read, so that the old log's last lines can't slip in between the two.
-  var is_replaced = false
-  for file in @files[1..] {
-    if file.size() > 0 { is_replaced = true }
+// Reads the next chunk, and passes each line that it finishes to `handle`, after its log's number
+// and its own. That says whether the line is sound. Returns false if there was nothing more to
+// read.
+pub fn Follower.read_chunk(edit self, path: Path, handle: fn(Size, Size, [u8]) -> Bool) -> Bool {
+  // A new log that can't be opened doesn't stop the old ones from being read.
+  @open_if_new(path) catch e {
+    if @advance(handle) { return true }
+    fail e
   }
 
-  if @place.advance(@files[0], handle) { return true }
-  if not is_replaced { return false }
+  @advance(handle)
+}
 
-  @close(0)
-  @place = Place {}
-  true
+fn Follower.advance(edit self, handle: fn(Size, Size, [u8]) -> Bool) -> Bool {
+  // Only a sound line shows that the receiver has moved on, since a rotator may write the others.
+  // The old log is read once more after that, so that its last lines can't slip in between.
+  is_replaced = @logs.find_last_where(log => log.has_sound_line) is some(index) and index > 0
+  for edit log in @logs {
+    has_more = log.place.advance(log.file, (number, line) => {
+      if handle(log.number, number, line) { log.has_sound_line = true }
+    })
+
+    if has_more { return true }
+    if is_replaced { break }
+  }
+
+  if is_replaced { @close(0) }
+  is_replaced
 }
 
 pub fn Follower.open_if_new(edit self, path: Path) {
   if io.stat(path) is some(stat) {
     if stat.kind is not :file { fail io.error(path, :not_file) }
     if @is_reading(stat) { return }
-  } else if not @files.is_empty() {
+  } else if not @logs.is_empty() {
     return
   }
 
-  @files.push(io.open(path))
+  @logs.push(Log { number: @logs.size + @closed.size, file: io.open(path) })
 
-  // An idle link's logs would pile up, so one that's still empty after two rotations is let go.
-  stale = @files.size - 3
-  if stale > 0 and @files[stale].size() == 0 { @close(stale) }
+  // An idle link's logs would pile up, so after two rotations those that were deleted unused are
+  // let go. The oldest is kept, since that's where the receiver was last known to be.
+  for index in reverse 1..@logs.size - 2 {
+    if @logs[index].was_deleted_unused() { @close(index) }
+  }
+}
+
+fn Log.was_deleted_unused(self) -> Bool {
+  found = file_details.metadata_of(@file)
+  found.links == 0 and found.size == @place.at and not @has_sound_line
 }
 
 fn Follower.close(edit self, index: Size) {
-  @closed.push(@files[index].stat())
-  _ = @files.remove(index)
+  @closed.push(@logs[index].file.stat())
+  _ = @logs.remove(index)
 }
 
 // Whether this file is the log or once was, whatever it's called by now. A closed file has to match
@@ -71,8 +92,8 @@ pub fn Follower.has_followed(self, stat: system.Stat) -> Bool {
 }
 
 fn Follower.is_reading(self, stat: system.Stat) -> Bool {
-  for file in @files {
-    if stat.is_same_file(file.stat()) { return true }
+  for log in @logs {
+    if stat.is_same_file(log.file.stat()) { return true }
   }
 
   false

@@ -4,10 +4,19 @@ with Fs, Disk, FileInfo, FileControl = FakeDisk.new()
 
 fn append(path: Path, text: Str) { io.open_to_write(path).add(text) }
 
+// Here any line but a comment passes for sound.
+fn note(edit lines: List<Text>, line: [u8], text: Str) -> Bool {
+  lines.push(text)
+  not line.starts_with("#")
+}
+
 // Reads to the end of the log, and returns the new lines with their numbers.
 fn new_lines(edit follower: Follower) -> List<Text> {
   var lines = List<Text>()
-  while follower.read_chunk("log", (number, line) => lines.push("{number} {line.utf8_lossy()}")) {}
+  while follower.read_chunk(
+    "log",
+    (_, number, line) => note(edit lines, line, "{number} {line.utf8_lossy()}"),
+  ) {}
   lines
 }
 
@@ -81,6 +90,41 @@ test "an idle log can be rotated for ever" {
   expect new_lines(edit follower) == ["1 b", "1 c"]
 }
 
+test "idle logs that begin with a comment don't pile up once they're deleted" {
+  var follower = follower_after("a\n")
+  for number in 0..20 {
+    io.rename("log", "log.{number}")
+    io.remove("log.{number - 4}")
+    append("log", "#\n")
+    expect new_lines(edit follower) == ["1 #"] and Fs.open_count() <= 6
+  }
+}
+
+test "every log that was moved aside is followed, until a later one has a sound line" {
+  var follower = follower_after("")
+  for number in 0..5 {
+    io.rename("log", "log.{number}")
+    append("log", "")
+    expect new_lines(edit follower) == []
+  }
+
+  number = each(0..5)
+  append("log.{number}", "a\n")
+  expect new_lines(edit follower) == ["1 a"] and Fs.open_count() == 6 - number
+  append("log", "b\n")
+  expect new_lines(edit follower) == ["1 b"] and Fs.open_count() == 1
+}
+
+test "a log that was moved aside is followed while the new one can't be opened" {
+  var follower = follower_after("a\n"), lines = List<Text>()
+  io.rename("log", "log.1")
+  io.make_folders("log")
+  append("log.1", "b\n")
+  expect follower.read_chunk("log", (_, _, line) => note(edit lines, line, line.utf8_lossy()))
+  expect lines == ["b"]
+  expect new_lines(edit follower) fails io.Error { reason: :not_file, .. }
+}
+
 test "a log that was emptied is read from its start, however far it has grown since" {
   var follower = follower_after("first\ntorn")
   line = each("b", "123456789", "longer than the old log")
@@ -106,7 +150,13 @@ test "a file operation that fails neither loses a line nor repeats one" {
 
   calls_before_failure = each(0..=40)
   Fs.failing_calls = [calls_before_failure]
-  while follower.read_chunk("log", (_, line) => lines.push(line.utf8_lossy())) catch _ { true } {}
+  while follower.read_chunk(
+    "log",
+    (_, _, line) => note(edit lines, line, line.utf8_lossy()),
+  ) catch _ {
+    true
+  } {}
+
   expect lines == ["bc", "d"]
 
   // So no operation was left out.

@@ -1080,3 +1080,16 @@ test "a log that was moved aside is followed through a second rotation" {
   desk.receive(["", "b v1 1/1"])
   expect desk.request() == ["a v1 3/3"]
 }
+
+test "a new log's first line doesn't make a copy of the old one look like repeats" {
+  io.save("copy", "")
+  append(log_of(["a v1 1/3"]))
+  var desk = Desk.new(older: ["copy"])
+  io.rename("log", "log.1")
+  append("# rotated\n")
+  desk.receive([""])
+  io.append_lines("log.1", log_of(["a v1 2/3"], 1))
+  desk.receive([""])
+  io.append_lines("copy", io.read("log.1"))
+  expect desk.request() == ["a v1 3/3"] and desk.screen().contains(" 0 repeats")
+}
