@@ -1093,3 +1093,15 @@ test "a new log's first line doesn't make a copy of the old one look like repeat
   io.append_lines("copy", io.read("log.1"))
   expect desk.request() == ["a v1 3/3"] and desk.screen().contains(" 0 repeats")
 }
+
+test "while nothing is at the log's name, the screen says so, and a save still works" {
+  append(log_of(["a v1 1/3"]))
+  var desk = Desk.new()
+  if each(true, false) { io.remove("log") } else { io.rename("log", "log.1") }
+  desk.wait(1s)
+  expect desk.screen().contains("Waiting for the log: log: no such file or folder")
+  expect desk.request() == ["a v1 2-3/3"]
+
+  desk.receive(["a v1 2/3"])
+  expect not desk.screen().contains("Waiting") and desk.request() == ["a v1 3/3"]
+}

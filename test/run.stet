@@ -9,8 +9,10 @@ import extra/tui
 
 // Plays the program's output on `screen`, which is a terminal emulator, until that shows `text`.
 fn wait_for(terminal: net.Conn, edit screen: tui.Pane, text: Str) {
+  // A screen with a clock on it never goes quiet, so the limit is on the whole wait.
+  deadline = Clock.monotonic() + 30s
   while not screen.frame(0).text().contains(text) {
-    output = tasks.limit_waits(10s, () => terminal.next()) catch _ { none }
+    output = tasks.limit_waits(deadline - Clock.monotonic(), () => terminal.next()) catch _ { none }
     _ = screen.push(output else panic("it didn't show {text}, but {screen.frame(0).text()}"))
   }
 }
@@ -213,6 +215,17 @@ fn save_during(rotation: Rotation, terminal: net.Conn, edit screen: tui.Pane) {
   }
 }
 
+fn save_without_folder(program: exec.Command) {
+  io.make_folders("d")
+  io.save("d/log", "{Clock.now()} a v1 1/3\n")
+  run("{program} d/log", (terminal, edit screen) => {
+    wait_for(terminal, edit screen, "1/3")
+    io.remove_tree("d")
+    terminal.add("s".bytes)
+    wait_for(terminal, edit screen, "Saved a request for 2 pieces")
+  })
+}
+
 fn main() {
   program = settings.program("PROGRAM") else panic("PROGRAM isn't set")
   io.append_lines("receiver.log", "{Clock.now()} gcc.tar v1 1/3\n")
@@ -233,4 +246,6 @@ fn main() {
     io.remove("link")
     io.remove(rotation.moved_to)
   }
+
+  save_without_folder(program)
 }
