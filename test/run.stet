@@ -114,9 +114,13 @@ fn expect_refusal(command: exec.Command, reason: Str) {
 const listed_count = 20_000
 
 // A command's string can't have options after an interpolated program.
+fn command_of(words: List<Text>) -> exec.Command {
+  exec.any_program(Env.get("PROGRAM") else panic("PROGRAM isn't set"), words)
+}
+
 fn delivery_command(more: List<Text>) -> exec.Command {
   words: List<Text> = ["delivery.log", "--expect", "lists/today"]
-  exec.any_program(Env.get("PROGRAM") else panic("PROGRAM isn't set"), words + more)
+  command_of(words + more)
 }
 
 // Watches a long list, of which a quarter is never heard and a quarter lacks a piece, until it has
@@ -215,14 +219,70 @@ fn save_during(rotation: Rotation, terminal: net.Conn, edit screen: tui.Pane) {
   }
 }
 
-fn save_without_folder(program: exec.Command) {
-  io.make_folders("d")
-  io.save("d/log", "{Clock.now()} a v1 1/3\n")
-  run("{program} d/log", (terminal, edit screen) => {
-    wait_for(terminal, edit screen, "1/3")
-    io.remove_tree("d")
+// The ways in which top/d/log can go from its name.
+type Going = log_moved | log_deleted | folder_moved | folder_deleted | folder_made_file | top_moved
+
+fn Going.happen(self) {
+  match self {
+    :log_moved => io.rename("top/d/log", "top/d/old")
+    :log_deleted => io.remove("top/d/log")
+    :folder_moved => io.rename("top/d", "top/d.1")
+    :folder_deleted | :folder_made_file => io.remove_tree("top/d")
+    :top_moved => io.rename("top", "top.1")
+  }
+
+  if self is :folder_made_file { io.save("top/d", "") }
+}
+
+// Where the log then is, unless it was deleted.
+fn Going.destination(self) -> Path? {
+  match self {
+    :log_moved => "top/d/old"
+    :folder_moved => "top/d.1/log"
+    :top_moved => "top.1/d/log"
+    else => none
+  }
+}
+
+// Takes the log away from a running program, presses s, and leaves the rest to `operate`.
+fn save_after<E>(
+  going: Going,
+  log: Str,
+  request: Path,
+  operate: fn(net.Conn, edit tui.Pane) fails E,
+) {
+  for folder in ["top", "top.1", "out"] { io.remove_tree("./{folder}") }
+  for folder in ["top", "out"] { io.make_folders("./{folder}") }
+  io.make_folders("top/d")
+  io.save("top/d/log", log)
+  run(command_of(["top/d/log", "--request", request.display()]), (terminal, edit screen) => {
+    wait_for(terminal, edit screen, if log.is_empty() { "No pieces yet" } else { "1/3" })
+    going.happen()
     terminal.add("s".bytes)
+    operate(terminal, edit screen)
+    wait_for(terminal, edit screen, "Waiting for the log")
+  })
+}
+
+// However the log has gone, a save goes through, unless it's to the log's file or its name.
+fn save_without_log(going: Going) {
+  // The request has the log's own name, in another folder.
+  save_after(going, "{Clock.now()} a v1 1/3\n", "out/log", (terminal, edit screen) => {
     wait_for(terminal, edit screen, "Saved a request for 2 pieces")
+    if io.read_text("out/log").lines()[1] != "a v1 2-3/3" { panic("wrong after {going}") }
+  })
+
+  // An empty file would be replaced, if it weren't known for the log.
+  if going.destination() is some(moved) {
+    save_after(going, "", moved, (terminal, edit screen) => {
+      wait_for(terminal, edit screen, "overwrite the log")
+      if not io.read(moved).is_empty() { panic("the log was changed after {going}") }
+    })
+  }
+
+  save_after(going, "", "top/d/log", (terminal, edit screen) => {
+    wait_for(terminal, edit screen, "Not saved")
+    if io.stat("top/d/log") is not none { panic("the log's name was taken after {going}") }
   })
 }
 
@@ -247,5 +307,5 @@ fn main() {
     io.remove(rotation.moved_to)
   }
 
-  save_without_folder(program)
+  for going in Going.all { save_without_log(going) }
 }
