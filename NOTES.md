@@ -10,7 +10,7 @@
 3. The resend request asks for every missing piece, and for nothing else. With a list, those are the missing pieces of the listed editions, heard or not. A piece that's on a sound line of any named log is never requested, unless its edition is listed and reads "cut short", since that line is in doubt.
 4. No countdown appears before a repeat has been seen.
 5. A damaged or half-written line of the log never counts as a piece.
-6. A save never changes a log, the list, or a file that holds anything but an earlier request.
+6. A save never changes a log, wherever that or its folder has gone. Nor does it change the list, or a file that holds anything but an earlier request.
 7. "Delivery complete" appears only when every piece of every listed edition has arrived. No other edition stands in for one.
 8. The delivery has no countdown unless every unfinished listed edition has one, and it's never shorter than any of theirs.
 9. With `--lap`, every countdown goes by the given length, however long or short the laps in the log seem.
@@ -25,7 +25,7 @@
 - A key that chooses a file counts as a choice even if it stays on the top row, as Home does. Esc lets go of the hole, but not of the edition.
 - A byte-order mark is ignored at the start of any line of the list, so lists can be joined. A comment there needn't be UTF-8.
 - A line of the log counts only once its newline is written. A damaged line is skipped, and the screen shows how many were, and why the last was, with its log's name if that's an older one.
-- The live log has to be a plain file. If it's missing or unreadable, the screen shows what the older logs have, says so and keeps trying.
+- The live log has to be a plain file. If it's missing or unreadable, the screen shows what has been read, says so and keeps trying.
 - An older log stays open until the program quits, so lines that are added to it still count, even once it's renamed. If it's deleted, its space isn't freed until then, and the system's limit on open files is also the limit on older logs.
 - Once an older log is named, logs that begin with the same sound line are taken for copies of one, and the lines that they share aren't counted as repeats. Damaged lines are counted in each. A file that holds a later part of another log isn't known for a copy, so its lines are repeats.
 - An older log whose only line for a piece lacks its newline has no sound line, so the program doesn't start.

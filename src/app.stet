@@ -83,6 +83,13 @@ fn App.hold_live_log(edit self) {
 // Returns none for the number of a log that has had the live one's name.
 pub fn App.older_log_name(self, log: Size) -> Text? { @older_logs.get(log)?.path.display() }
 
+// Why the live log is being waited for, if it is. One that has gone since it was opened doesn't
+// stop a save.
+pub fn App.log_trouble(self) -> io.Error? {
+  if @reading is :stuck(e) { return e }
+  if @follower.is_log_away { io.error(@log, :missing) } else { none }
+}
+
 // Takes in some of what has been added to the logs.
 pub fn App.poll(edit self) {
   @reading = (if @catch_up() { Reading.up_to_date } else { :behind }) catch e { :stuck(e) }
@@ -194,7 +201,14 @@ fn App.check_apart_from_log(self, path: Path) {
   }
 
   // This compares paths that lead to nothing too, but it doesn't follow a link to nothing.
-  if io.is_within(path, @log) { fail Refusal.is_the_log }
+  is_logs_name = io.is_within(path, @log) catch e {
+    // It fails once the log's folder has gone. The two then differ, if this path's can be found.
+    if log is not none or e.reason is not (:denied | :missing | :not_folder) { fail e }
+    _ = io.is_within(path, path)
+    false
+  }
+
+  if is_logs_name { fail Refusal.is_the_log }
 
   // An older log's folder may have gone since. Its file is still open, so it was checked above.
   for name in @older_names {

@@ -24,7 +24,12 @@ type Log { number: Size, file: io.File, place: Place = Place {}, has_sound_line:
 
 // `logs` are those that the receiver may be writing, oldest first. `closed` has those that were let
 // go, as they last were.
-pub type Follower { logs: List<Log>, closed: List<system.Stat> = [] }
+pub type Follower {
+  logs: List<Log>,
+  closed: List<system.Stat> = [],
+  // Nothing was at the log's name at the last look.
+  pub readonly is_log_away: Bool = false,
+}
 
 pub fn Follower.new() -> Follower { Follower { logs: [] } }
 
@@ -59,7 +64,9 @@ fn Follower.advance(edit self, handle: fn(Size, Size, [u8]) -> Bool) -> Bool {
 }
 
 pub fn Follower.open_if_new(edit self, path: Path) {
-  if io.stat(path) is some(stat) {
+  found = io.stat(path)
+  @is_log_away = found is none
+  if found is some(stat) {
     if stat.kind is not :file { fail io.error(path, :not_file) }
     if @is_reading(stat) { return }
   } else if not @logs.is_empty() {

@@ -316,10 +316,9 @@ fn completion_text(forecast: Forecast, row: Row) -> (Text, Style) {
 }
 
 fn log_troubles(state: App) {
-  match state.reading {
-    :up_to_date => {}
-    :behind => ui.label("Reading the log…", style: look.muted)
-    :stuck(e) => ui.label("Waiting for the log: {e.unquoted()}", style: look.warning)
+  if state.reading is :behind { ui.label("Reading the log…", style: look.muted) }
+  if state.log_trouble() is some(e) {
+    ui.label("Waiting for the log: {e.unquoted()}", style: look.warning)
   }
 
   if state.skipped is some(skipped) {

@@ -258,9 +258,9 @@ fn save_after<E>(
   run(command_of(["top/d/log", "--request", request.display()]), (terminal, edit screen) => {
     wait_for(terminal, edit screen, if log.is_empty() { "No pieces yet" } else { "1/3" })
     going.happen()
+    wait_for(terminal, edit screen, "Waiting for the log")
     terminal.add("s".bytes)
     operate(terminal, edit screen)
-    wait_for(terminal, edit screen, "Waiting for the log")
   })
 }
 
@@ -270,6 +270,13 @@ fn save_without_log(going: Going) {
   save_after(going, "{Clock.now()} a v1 1/3\n", "out/log", (terminal, edit screen) => {
     wait_for(terminal, edit screen, "Saved a request for 2 pieces")
     if io.read_text("out/log").lines()[1] != "a v1 2-3/3" { panic("wrong after {going}") }
+
+    if going is :folder_made_file { io.remove("top/d") }
+    io.make_folders("top/d")
+    io.save("top/d/log", "{Clock.now()} a v1 2/3\n")
+    terminal.add("s".bytes)
+    wait_for(terminal, edit screen, "Saved a request for 1 piece")
+    if screen.frame(0).text().contains("Waiting for") { panic("still waiting after {going}") }
   })
 
   // An empty file would be replaced, if it weren't known for the log.
