@@ -1105,3 +1105,44 @@ test "while nothing is at the log's name, the screen says so, and a save still w
   desk.receive(["a v1 2/3"])
   expect not desk.screen().contains("Waiting") and desk.request() == ["a v1 3/3"]
 }
+
+// Logs a file of 100 pieces that has the loop to itself and always loses piece 5, up to this
+// second. The line for piece 30 is written after that for `overtaker`, and a copy may be on time
+// too.
+fn log_late_lines(now: Int, overtaker: Int, is_copy: Bool = false) {
+  for second in 0..=now {
+    piece = second % 100 + 1
+    if piece != 5 and (piece != 30 or is_copy) {
+      append(log_of(["a v1 {piece}/100"], second - now))
+    }
+
+    if piece == overtaker {
+      append(log_of(["a v1 30/100"], second - now - (overtaker - 30)))
+    }
+  }
+}
+
+test "a line in each lap that's up to 10 s late doesn't keep the countdowns from starting" {
+  log_late_lines(each(150, 1050), each(32, 39, 40))
+  (lap, mark) = each((none, ""), (Lap.of(100s), " (given)"))
+  var desk = Desk.new(lap: lap)
+  expect desk.screen().contains("Loop of 1:40{mark}: a on air\n")
+  expect desk.listed_files() == ["a v1 99/100 0:54 0:54"]
+}
+
+test "a late copy of a line starts no countdown" {
+  log_late_lines(50, 35, is_copy: true)
+  var desk = Desk.new(lap: each(none, Lap.of(100s)))
+  expect desk.screen().contains("Loop: waiting for it to repeat")
+  expect desk.screen().contains("No countdown until the loop has been seen to repeat.")
+  expect not has_countdown(desk.screen())
+}
+
+test "a late line doesn't change which edition was replaced, or when the last piece came" {
+  append(log_of(["a v1 1/3"], -10) + log_of(["a v2 1/3"], -1) + log_of(["b v2 1/3"]))
+  append(log_of(["a v1 2/3"], -9) + log_of(["b v1 1/3"], -8))
+  var desk = Desk.new()
+  expect desk.listed_files()
+    == ["a v1 2/3 replaced", "a v2 1/3 learning", "b v2 1/3 learning", "b v1 1/3 replaced"]
+  expect not desk.screen().contains("last piece")
+}
