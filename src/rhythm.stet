@@ -151,6 +151,11 @@ pub fn Rhythm.hear(edit self, seen: Sighting, is_repeat: Bool, given_lap: Lap?) 
   claim @previous == seen
     and (@latest == seen or (@latest == old @latest and not (old self).is_next(seen)))
 
+  // A line that's up to 10 s late neither moves the countdowns nor loses what has been timed.
+  claim if 0s < old @latest.time - seen.time <= 10s {
+    identical(self, Rhythm { ..old self, previous: seen })
+  }
+
   // A lap is never made up. It's the time between two real sightings of one piece.
   spec last_time = (old self).timed_at(seen.piece)
   claim @lap() == (old self).lap()
