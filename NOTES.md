@@ -8,7 +8,7 @@
 1. A file is called complete only when every piece of one edition has arrived. Pieces of different editions never add up.
 2. A piece that arrives again never advances progress. Naming a log twice, or naming a copy of it, adds no progress and starts no countdown.
 3. The resend request asks for every missing piece, and for nothing else. With a list, those are the missing pieces of the listed editions, heard or not. A piece that's on a sound line of any named log is never requested, unless its edition is listed and reads "cut short", since that line is in doubt.
-4. No countdown appears before a repeat has been seen.
+4. No countdown appears before a repeat has been seen, in whatever order the lines are written.
 5. A damaged or half-written line of the log never counts as a piece.
 6. A save never changes a log, wherever that or its folder has gone. Nor does it change the list, or a file that holds anything but an earlier request.
 7. "Delivery complete" appears only when every piece of every listed edition has arrived. No other edition stands in for one.
@@ -36,6 +36,7 @@
 - A request that an editor has put a byte-order mark in front of isn't replaced.
 - While neither the live log nor the request exists, and one of their names is a link, a save is refused, since the two may lead to one place.
 - Otherwise a link to nothing doesn't stop a save, since nothing is replaced. The link stays, and the request is made where it leads, even at a name that an older log or the list has left.
+- Late lines are timed in the order of their dates. That also decides which edition is "replaced" and when the last piece came, but rows keep the log's order.
 - Only a repeat that shows the loop going round starts the countdowns. A piece that's said twice in a row, a copy within a second, and a file of one piece don't.
 - With `--lap`, the loop's line reads "waiting for it to repeat" until there has been such a repeat. One is enough, even if its edition is later replaced or goes off air.
 - Without `--lap`, a lap that becomes shorter, or up to half as long again, is learned at the next repeat. One that grows more has to happen twice, since an outage looks the same.

@@ -93,6 +93,7 @@ pub fn App.log_trouble(self) -> io.Error? {
 // Takes in some of what has been added to the logs.
 pub fn App.poll(edit self) {
   @reading = (if @catch_up() { Reading.up_to_date } else { :behind }) catch e { :stuck(e) }
+  @watch.update_timing()
   if @reading is not :up_to_date and not @older_logs.is_empty() { @hold_live_log() }
 }
 

@@ -48,7 +48,7 @@ pub spec fn is_looping(watch: Watch, index: Int, now: Moment) -> Bool {
 }
 
 // The loop is timed by its largest live edition, which is the least likely to be lost whole, or to
-// be sent more than once in a lap.
+// be sent more than once in a lap. If those tie, it's the one that arrived first.
 pub fn Forecast.new(watch: Watch, now: Moment) -> Forecast {
   claim identical(result.watch, watch)
   claim result.now == now
@@ -71,7 +71,7 @@ pub fn Forecast.new(watch: Watch, now: Moment) -> Forecast {
     result.is_link_silent == (watch.last_heard is some(time) and now - time > given * 3)
   }
 
-  var forecast = Forecast { watch, now }, largest = 0, last_lap = 0s, last_turn = 0
+  var forecast = Forecast { watch, now }, largest = 0, its_turn = 0, last_lap = 0s, last_turn = 0
   for edition, transfer in watch.transfers {
     invariant (largest > 0) == (forecast.lap is not none)
     invariant every index in 0..watch.transfers.size {
@@ -81,9 +81,10 @@ pub fn Forecast.new(watch: Watch, now: Moment) -> Forecast {
     lap = lap_of(watch, transfer.rhythm) else continue
     turn = transfer.rhythm.previous.turn
     if turn > last_turn { (last_lap, last_turn) = (lap, turn) }
-    if edition.total > largest and doubt_about(watch, edition, transfer.rhythm, lap, now) is none {
+    is_better = (edition.total, its_turn) > (largest, transfer.first_turn)
+    if is_better and doubt_about(watch, edition, transfer.rhythm, lap, now) is none {
       forecast = Forecast { watch, now, lap, pace: transfer.rhythm.pace(watch.given_lap) }
-      largest = edition.total
+      (largest, its_turn) = (edition.total, transfer.first_turn)
     }
   }
 

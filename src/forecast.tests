@@ -15,6 +15,8 @@ fn Link.send_first(edit self, count: Int, edition: Str, total: Int, lost: [Int] 
     @time += 1s
     if not lost.has(piece) { hear(edit @watch, @time, "{edition} {piece}/{total}") }
   }
+
+  @watch.update_timing()
 }
 
 // Says how long each edition will take to complete, or why that isn't known.
@@ -250,6 +252,7 @@ test "however wild the log, a countdown is at most a lap" (
     watch.record(Arrival { time, edition, piece: total - total / 4 * quarter })
   }
 
+  watch.update_timing()
   forecast = Forecast.new(watch, time + later)
   for turn in forecast.order() {
     transfer = watch.transfers.value_at(turn.index)
@@ -344,9 +347,14 @@ test "two pieces that are a given lap apart don't make the next pass look like l
 // A line of the log, which is written `delay` after its time.
 data Line { time: Duration, piece: Text, delay: Duration }
 
-fn watch_after(lines: [Line], given_lap: Lap?) -> Watch {
+// The log is polled after every so many lines.
+fn watch_after(lines: [Line], given_lap: Lap?, per_poll: Size = 1) -> Watch {
   var watch = Watch.new(given_lap)
-  for line in lines { hear(edit watch, line.time, line.piece) }
+  for batch in lines.chunks(per_poll) {
+    for line in batch { hear(edit watch, line.time, line.piece) }
+    watch.update_timing()
+  }
+
   watch
 }
 
@@ -393,8 +401,8 @@ test "lines that are up to 10 s late give just the countdowns that they would in
   lines.truncate(rng.below(lines.size + 1))
   now = if lines.last() is some(last) { last.time + last.delay } else { 0s }
   given_lap = if rng.below(2) == 0 { Lap.of(time / 4) } else { none }
-  expect predictions(watch_after(lines, given_lap), now)
-    == predictions(watch_after(lines.sorted_by(line => line.time), given_lap), now)
+  expect predictions(watch_after(lines, given_lap, 1 + rng.below(8)), now)
+    == predictions(watch_after(lines.sorted_by(line => line.time), given_lap, 1000), now)
 }
 
 test "one pass starts no countdown, in whatever order its lines and their copies are written" (
@@ -418,4 +426,42 @@ test "one pass starts no countdown, in whatever order its lines and their copies
   watch = watch_after(lines, [none, Lap.of(1s), Lap.of(time)][rng.below(3)])
   expect Forecast.new(watch, start + time).lap is none
   expect watch.transfers.all((_, transfer) => transfer.rhythm.lap() is none)
+}
+
+test "a line that's later than all those which are kept to be timed again does no harm" {
+  total = 150_000
+  edition = Edition { file: "a", tag: "v1", total }
+  var watch = Watch.new()
+  for slot in 0..total + 30_000 {
+    piece = slot % total + 1
+    if piece != 30 {
+      watch.record(Arrival { time: start + 50us * slot, edition, piece })
+    }
+
+    if piece == total {
+      watch.update_timing()
+      watch.record(Arrival { time: start + 50us * 29, edition, piece: 30 })
+    }
+  }
+
+  watch.update_timing()
+  expect watch.has_completed(edition)
+  expect Forecast.new(watch, start + 9s).lap == 50us * total
+}
+
+test "of two files of one size, the first to arrive times the loop, even if its line was late" {
+  var watch = Watch.new()
+  for (second, piece) in [
+    (2, "b v1 1"),
+    (0, "a v1 1"),
+    (1, "a v1 2"),
+    (3, "b v1 2"),
+    (20, "a v1 1"),
+    (42, "b v1 1"),
+  ] {
+    hear(edit watch, 1s * second, "{piece}/2")
+  }
+
+  watch.update_timing()
+  expect Forecast.new(watch, start + 42s).lap == 20s
 }

@@ -9,6 +9,7 @@ pub const start = Moment.from_seconds(1_799_312_400)
 pub fn watch_of(pieces: [Str]) -> Watch {
   var watch = Watch.new()
   for second, piece in pieces { hear(edit watch, 1s * second, piece) }
+  watch.update_timing()
   watch
 }
 

@@ -6,8 +6,9 @@ import ./arrival { Piece }
 // Lines this close together may be out of order, or be a copy of one piece that came twice.
 const jitter = 1s
 
-// No piece is later than this, however slow the pace seems after an outage.
-const max_lateness = 10s
+// No piece or line is later than this, however slow the pace seems after an outage. A line that's
+// dated further back shows that the log's clock was set back.
+pub const max_lateness = 10s
 
 // Laps are timed at one piece in each of this many stretches of the edition, to bound the memory.
 const stretches = 1024
@@ -145,9 +146,9 @@ fn Rhythm.pace_given(self, lap: Lap?) -> Pace? {
   Pace { pieces, time: @latest.time - @earliest.time, longest_silence: @longest_silence }
 }
 
-// `is_repeat` says whether this piece had arrived before.
-pub fn Rhythm.hear(edit self, seen: Sighting, is_repeat: Bool, given_lap: Lap?) {
-  claim if not is_repeat { @lap() == (old self).lap() }
+// `has_repeats` says whether any of the edition's pieces has arrived twice.
+pub fn Rhythm.hear(edit self, seen: Sighting, has_repeats: Bool, given_lap: Lap?) {
+  claim if not has_repeats { @lap() == (old self).lap() }
   claim @previous == seen
     and (@latest == seen or (@latest == old @latest and not (old self).is_next(seen)))
 
@@ -181,7 +182,7 @@ pub fn Rhythm.hear(edit self, seen: Sighting, is_repeat: Bool, given_lap: Lap?) 
           and pace.pieces == seen.piece - old @latest.piece
           and pace.time == seen.time - old @latest.time
       }
-    } else if is_repeat and last_time is some(time) and Lap.of(seen.time - time) is some(gap) {
+    } else if has_repeats and last_time is some(time) and Lap.of(seen.time - time) is some(gap) {
       @pace_given(given_lap) is some(pace) and (@lap() is not none) == fits(@total, pace, gap)
     }
   }
@@ -190,7 +191,7 @@ pub fn Rhythm.hear(edit self, seen: Sighting, is_repeat: Bool, given_lap: Lap?) 
   is_echo = seen.piece == @previous.piece and seen.turn == @previous.turn + 1
   @previous = seen
 
-  if seen.time < @latest.time - jitter { return @restart_clock(seen) }
+  if seen.time < @latest.time - max_lateness { return @restart_clock(seen) }
   if is_echo or @is_straggler(seen, given_lap) { return }
 
   silence = seen.time - @latest.time
@@ -208,7 +209,7 @@ pub fn Rhythm.hear(edit self, seen: Sighting, is_repeat: Bool, given_lap: Lap?) 
   if earlier.piece != seen.piece { return }
 
   // A lone piece may be a heartbeat, which is sent far more often than the loop goes round.
-  if is_repeat and @pace(given_lap) is some(pace) {
+  if has_repeats and @pace(given_lap) is some(pace) {
     @stopwatch.measure(earlier.time, seen.time, @total, pace)
   }
 

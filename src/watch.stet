@@ -1,25 +1,45 @@
 // All that the log has told us, edition by edition.
-import ./arrival { Arrival, Edition }
+import ./arrival { Arrival, Edition, Piece }
 import ./holes { Holes }
-import ./rhythm { Lap, Rhythm, Sighting }
+import ./rhythm { Lap, Rhythm, Sighting, max_lateness }
+
+// Only this many lines are kept to be timed again, to bound the memory. On a link so fast that a
+// late line belongs before them all, its rhythm sets it aside.
+const max_recent = 100_000
 
 // `repeats` counts the arrivals of pieces that were already here.
 pub type Transfer {
   pub readonly holes: Holes,
+  // Until its first line is timed, this has just a sighting at turn 0.
   pub readonly rhythm: Rhythm,
   pub readonly repeats: Size = 0,
+  // The turn at which its first piece arrived.
+  pub readonly first_turn: Size = 0,
+  // The rhythm as it was before the watch's recent lines, if it has any of them.
+  checkpoint: Box<Rhythm>? = none,
 }
   claim if @rhythm.lap() is not none { @repeats > 0 }
   claim @rhythm.latest.piece <= @holes.total
+  claim if @checkpoint is some(earlier) {
+    (earlier.value.lap() is none or @repeats > 0) and earlier.value.latest.piece <= @holes.total
+  }
+
+// `index` is its edition's position in the watch's transfers.
+data Line { index: Size, piece: Piece, time: Moment, era: Size }
 
 pub type Watch {
   // In the order that they were first heard.
   pub readonly transfers: Map<Edition, Transfer>,
   // The loop's length, if the operator has said what it is.
   pub readonly given_lap: Lap?,
-  // The time on the log's last piece.
+  // The time on the log's last piece that wasn't late.
   pub readonly last_heard: Moment? = none,
-  // How many pieces have arrived, counting repeats.
+  // How many times the log's clock has been set back.
+  era: Size = 0,
+  // The lines that a late one could still come before. The first `timed_count` have been timed.
+  recent: List<Line> = [],
+  timed_count: Size = 0,
+  // How many pieces arrived before those, counting repeats.
   turns: Size = 0,
   // For each file, the turn at which its newest edition was first heard.
   debuts: Map<Text, Size> = Map(),
@@ -79,6 +99,13 @@ pub spec fn Watch.has_gained(self, earlier: Watch, arrival: Arrival) -> Bool {
   }
 }
 
+spec fn Watch.has_same_pieces_at(self, index: Int, earlier: Watch) -> Bool {
+  (now, then) = (@transfers.value_at(index), earlier.transfers.value_at(index))
+  @transfers.key_at(index) == earlier.transfers.key_at(index)
+    and identical(now.holes, then.holes)
+    and now.repeats == then.repeats
+}
+
 pub fn Watch.new(given_lap: Lap? = none) -> Watch {
   claim result.transfers.is_empty() and result.given_lap == given_lap
 
@@ -92,6 +119,7 @@ pub fn Watch.has(self, arrival: Arrival) -> Bool {
   transfer.holes.coverage(arrival.piece, arrival.piece) is :whole
 }
 
+// The piece counts at once, but it isn't timed until `update_timing`.
 pub fn Watch.record(edit self, arrival: Arrival) {
   claim @given_lap == old @given_lap
   claim @has_gained(old self, arrival)
@@ -108,26 +136,83 @@ pub fn Watch.record(edit self, arrival: Arrival) {
 
   claim @has_seen_repeat() == ((old self).has_seen_repeat() or not is_new)
 
-  // The edition's rhythm is told of this very piece, at the log's time for it.
-  claim @transfers.get(arrival.edition) is some(transfer)
-    and transfer.rhythm.previous.piece == arrival.piece
-    and transfer.rhythm.previous.time == arrival.time
+  // This very piece waits to be timed, at the log's time for it.
+  claim @recent.last() is some(line)
+    and @transfers.position(arrival.edition) == line.index
+    and line.piece == arrival.piece
+    and line.time == arrival.time
 
-  @turns += 1
-  @last_heard = arrival.time
-  seen = Sighting { piece: arrival.piece, time: arrival.time, turn: @turns }
-  if edit @transfers.get(arrival.edition) is some(transfer) {
-    is_repeat = not transfer.holes.fill(arrival.piece)
-    if is_repeat { transfer.repeats += 1 }
-    transfer.rhythm.hear(seen, is_repeat, @given_lap)
+  index = @transfers.position(arrival.edition) else @transfers.size
+  if index < @transfers.size {
+    edit transfer = @transfers.value_at(index)
+    if not transfer.holes.fill(arrival.piece) { transfer.repeats += 1 }
   } else {
     var holes = Holes.new(arrival.edition.total)
     _ = holes.fill(arrival.piece)
-    @transfers[arrival.edition] = Transfer { holes, rhythm: Rhythm.new(holes.total, seen) }
-    if not @cut_forms.has(arrival.edition) { @debuts[arrival.edition.file] = @turns }
+    untimed = Sighting { piece: arrival.piece, time: arrival.time, turn: 0 }
+    @transfers[arrival.edition] = Transfer { holes, rhythm: Rhythm.new(holes.total, untimed) }
     @cut_forms.extend(arrival.edition.cut_forms())
     @tags.put((arrival.edition.file, arrival.edition.tag))
   }
+
+  lateness = (@last_heard else arrival.time) - arrival.time
+  if lateness > max_lateness { @era += 1 }
+  if not (0s < lateness <= max_lateness) { @last_heard = arrival.time }
+  @recent.push(Line { index, piece: arrival.piece, time: arrival.time, era: @era })
+}
+
+// Brings the rhythms and the replaced editions up to date with what has been recorded.
+//
+// Pieces are timed in the order that they arrived, which isn't always the order of their lines. So
+// while a late line could still come before one, its effect is undone at the next update, and it's
+// timed again.
+pub fn Watch.update_timing(edit self) {
+  // It changes no piece, no count of repeats and no given lap.
+  claim @given_lap == old @given_lap and @transfers.size == old @transfers.size
+  claim every index in 0..@transfers.size { @has_same_pieces_at(index, old self) }
+
+  // No time or piece is made up.
+  claim before Transfer.hear(_, seen, _, _) {
+    any line in old @recent { line.piece == seen.piece and line.time == seen.time }
+  }
+
+  if @recent.size == @timed_count { return }
+  for line in @recent[..@timed_count] { @transfers.value_at(line.index).rewind() }
+  @recent.sort_by(line => (line.era, line.time))
+
+  newest = @recent[@recent.size - 1]
+  past =
+    @recent.partition_point(line => line.era < newest.era or line.time < newest.time - max_lateness)
+  settled = max(past, @recent.size - max_recent)
+  for at, line in @recent {
+    seen = Sighting { piece: line.piece, time: line.time, turn: @turns + at + 1 }
+    is_debut = @transfers.value_at(line.index).hear(seen, at < settled, @given_lap)
+    edition = @transfers.key_at(line.index)
+    if is_debut and not @cut_forms.has(edition) { @debuts[edition.file] = seen.turn }
+  }
+
+  @recent.remove_range(0, settled)
+  (@turns, @timed_count) = (@turns + settled, @recent.size)
+}
+
+// Returns true if this is the edition's first piece. Unless it's settled, `rewind` undoes it.
+fn Transfer.hear(edit self, seen: Sighting, is_settled: Bool, given_lap: Lap?) -> Bool {
+  require seen.piece <= @holes.total
+  claim @rhythm.previous == seen
+
+  if not is_settled and @checkpoint is none { @checkpoint = Box.of(@rhythm) }
+  is_first = @rhythm.previous.turn == 0
+  if is_first {
+    (@rhythm, @first_turn) = (Rhythm.new(@holes.total, seen), seen.turn)
+  } else {
+    @rhythm.hear(seen, @repeats > 0, given_lap)
+  }
+
+  is_first
+}
+
+fn Transfer.rewind(edit self) {
+  if @checkpoint.take() is some(earlier) { @rhythm = earlier.value }
 }
 
 // A receiver that dies in "1/12" may leave "1/1", and then begin a new line. That gives an edition
