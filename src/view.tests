@@ -1146,3 +1146,30 @@ test "a late line doesn't change which edition was replaced, or when the last pi
     == ["a v1 2/3 replaced", "a v2 1/3 learning", "b v2 1/3 learning", "b v1 1/3 replaced"]
   expect not desk.screen().contains("last piece")
 }
+
+test "an edition that's too long for the given lap isn't told to wait for a repeat" {
+  append(aged_log(hidden_lap))
+  var desk = Desk.new(lap: 30s)
+  expect desk.listed_files() == ["a v1 3/4 learning", "b v1 3/4 off air"]
+  expect desk.screen().contains("No countdown: it takes too long to fit in the loop.")
+  expect desk.screen().contains("\nLoop of 0:30 (given)\n")
+}
+
+test "an edition with no pace to go by isn't told to wait for a repeat" {
+  for age in [400, 320] {
+    append(log_of(["a v1 1/2"], -age) + log_of(["a v1 2/2"], 10 - age))
+  }
+
+  append(log_of(["b v1 1/4"], -5))
+  var desk = Desk.new(lap: 80s)
+  expect desk.listed_files()[1] == "b v1 1/4 learning"
+  expect desk.press(down).contains("No countdown until more of it has been heard.")
+  expect desk.screen().contains("\nLoop of 1:20 (given)\n")
+}
+
+test "an edition that's too long for a learned lap isn't told to wait for a repeat" {
+  var desk = desk_after_repeat()
+  desk.receive(["c v1 1/100"])
+  expect desk.press("{down}{down}").contains("No countdown: it takes too long to fit in the loop.")
+  expect desk.listed_files()[2] == "c v1 1/100 learning"
+}
