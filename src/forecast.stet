@@ -115,6 +115,8 @@ fn doubt_about(watch: Watch, edition: Edition, rhythm: Rhythm, lap: Lap?, now: M
   none
 }
 
+pub spec fn Forecast.is_waiting_for_repeat(self) -> Bool { @lap is none and not @is_link_silent }
+
 // The pace and the lap that an edition's countdowns go by, or none if it shouldn't have any.
 pub spec fn Forecast.timing(self, index: Int) -> (Pace, Lap)? {
   entry = try @watch.transfers.entry_list().get(index)
@@ -135,6 +137,9 @@ pub spec fn Forecast.timing(self, index: Int) -> (Pace, Lap)? {
 pub fn Forecast.outlook(self, index: Size) -> Outlook {
   require index < @watch.transfers.size
   claim if result is :expected(_) { @watch.has_seen_repeat() }
+
+  // The operator is told to wait for a repeat only while the loop's line says so too.
+  claim if result is :unknown(:learning) { @is_waiting_for_repeat() }
 
   // However long the log's laps seem, no piece is said to be more than one given lap away.
   claim if result is :expected(timetable) and @watch.given_lap is some(given) {

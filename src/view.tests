@@ -1173,3 +1173,27 @@ test "an edition that's too long for a learned lap isn't told to wait for a repe
   expect desk.press("{down}{down}").contains("No countdown: it takes too long to fit in the loop.")
   expect desk.listed_files()[2] == "c v1 1/100 learning"
 }
+
+test "a row that reads learning is told to wait for a repeat just when the loop's line is" (
+  length: Length,
+  seed: u32,
+  lap: Length,
+) {
+  // The log may begin with a repeat.
+  var desk = Desk.new(lap: each(none, Lap.of(1s * lap))), rng = random.new(seed)
+  desk.receive((pass_of_a + pass_of_a)[..each(0, 4)])
+  for _ in 0..length {
+    (name, total) = editions[rng.below(editions.size)]
+    desk.wait(1s * rng.below(6))
+    desk.receive(["{name} {1 + rng.below(total)}/{total}"])
+    screen = desk.press([down, home][rng.below(4) / 3])
+    loop_line = screen.lines()[1]
+    expect not loop_line.ends_with(":")
+
+    is_learning = screen.lines().any(line => line.starts_with("│▸") and line.contains("learning"))
+    is_waiting = loop_line == "Loop: waiting for it to repeat"
+    expect screen.contains("has been seen to repeat.") == (is_learning and is_waiting)
+    expect (screen.contains("too long to fit") or screen.contains("more of it has been heard"))
+      == (is_learning and not is_waiting)
+  }
+}
