@@ -1,7 +1,6 @@
 # Notes
 
 ## Open questions about the spec
-- Should `--lap` start the countdowns before a repeat? Its ticket doesn't say so, and SPEC.md and rule 4 forbid it, so they still wait for one. "Off air" and "the link is silent" aren't countdowns, so they don't wait.
 - Does rule 11 cover a log that never had a sound line, and has been rotated twice and deleted? It's let go, unless it's the oldest that's followed, or an idle link would use up the open files. Only a receiver that's still writing to that deleted file would lose by it.
 
 ## Rules that must always hold
@@ -38,7 +37,8 @@
 - Otherwise a link to nothing doesn't stop a save, since nothing is replaced. The link stays, and the request is made where it leads, even at a name that an older log or the list has left.
 - Late lines are timed in the order of their dates. That also decides which edition is "replaced" and when the last piece came, but rows keep the log's order.
 - Only a repeat that shows the loop going round starts the countdowns. A piece that's said twice in a row, a copy within a second, and a file of one piece don't.
-- With `--lap`, the loop's line reads "waiting for it to repeat" until there has been such a repeat. One is enough, even if its edition is later replaced or goes off air.
+- The loop's line has no colon if nothing follows its length.
+- `--lap` doesn't start the countdowns before a repeat, though "off air" and "the link is silent" don't wait for one. The loop's line reads "waiting for it to repeat" until there has been such a repeat. One is enough, even if its edition is later replaced or goes off air.
 - Without `--lap`, a lap that becomes shorter, or up to half as long again, is learned at the next repeat. One that grows more has to happen twice, since an outage looks the same.
 - A piece that returns in under four fifths of the time that its file takes doesn't set a lap, since the sender must have restarted. A later restart looks like a shorter loop, and without `--lap` can spoil the countdowns for two laps.
 - A file that's unheard for three quarters of a lap in the middle of a pass is taken to have gone round, so that silence doesn't slow its pace. A given length counts for this from the log's first line.
@@ -46,7 +46,7 @@
 - A piece reads "now" for a second after it's due, and then counts down to the next lap.
 - "The link is silent" takes the loop's place once no edition is going round, and nothing has been heard for three laps of the last one that was. With `--lap`, it's three of the given length, even if nothing has repeated.
 - Countdowns go by this computer's clock, which has to agree with the log's. An unfinished edition shows a word instead when there's no countdown:
-  - "learning": the loop hasn't repeated, or the edition doesn't fit in the lap that's known.
+  - "learning": the loop's line reads "waiting for it to repeat", or else there's no pace to go by, or the edition takes too long to fit in the lap. The caption says which.
   - "replaced": a new edition of the file has appeared since this one was last heard.
   - "off air": it hasn't been heard for three laps. With `--lap`, that needs no repeat.
   - "check clock": its last piece is dated more than 2 s in the future.

@@ -1,4 +1,5 @@
 # Reviews
+Bugs 1, 7 and 8 have since been fixed. So have three of the gaps: a second `--expect`, a deleted log that isn't reported, and the caption with too short a `--lap`.
 
 ## 2027-01-08, of bd6ad3d
 I ran the built program in tmux, and found five bugs. Below, times are seconds from the log's first line, and "at 725" means that the log was dated so that 725 is now.

@@ -13,6 +13,8 @@ const max_clock_lead = 2s
 // Why there's no countdown.
 pub table Doubt | label: Str    | explanation: Str {
   learning      | "learning"    | "No countdown until the loop has been seen to repeat."
+  too_long      | "learning"    | "No countdown: it takes too long to fit in the loop."
+  no_pace       | "learning"    | "No countdown until more of it has been heard."
   replaced      | "replaced"    | "No countdown: a newer edition has taken its place."
   off_air       | "off air"     | "No countdown: it hasn't been heard for three laps."
   future_dated  | "check clock" | "No countdown: the log is dated in the future."
@@ -167,9 +169,9 @@ pub fn Forecast.outlook(self, index: Size) -> Outlook {
   lap = known_lap else return :unknown(if @is_link_silent { :off_air } else { :learning })
   heard_pace = rhythm.pace(@watch.given_lap)
   own_pace = if heard_pace?.joins_passes(lap) == true { none } else { heard_pace }
-  pace = own_pace else @pace else return :unknown(:learning)
+  pace = own_pace else @pace else return :unknown(:no_pace)
   timetable = Timetable.of(edition.total, pace, lap, rhythm.latest, @now)
-  :expected(timetable else return :unknown(:learning))
+  :expected(timetable else return :unknown(:too_long))
 }
 
 // Like `outlook`, but for any edition, since a listed one may not have been heard.

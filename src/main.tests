@@ -210,7 +210,11 @@ test "the loop's line has the length that --lap gives" {
   io.save("log", "{now - 160s} a v1 2/4\n{now - 150s} a v1 3/4\n{now} a v1 2/4\n")
   Env.arguments = ["log", "--lap", length]
   Stdin.after(1s, "q")
-  expect main() == 0 and last_screen().contains("Loop of {shown} (given):")
+
+  // The file doesn't fit in one second, so nothing then follows the length.
+  expect main() == 0
+  expect last_screen().lines()[1].trim_end()
+    == "Loop of {shown} (given){if length == "1" { "" } else { ": a on air" }}"
 }
 
 test "it doesn't start with any other length, and names --lap" {

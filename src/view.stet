@@ -184,10 +184,10 @@ fn loop_order(forecast: Forecast) {
   }
 
   mark = if forecast.watch.given_lap is none { "" } else { " (given)" }
-  var runs: List<Run> = [Run { text: "Loop of {look.clock((lap + 500ms).round_down(1s))}{mark}: " }]
+  var runs: List<Run> = [Run { text: "Loop of {look.clock((lap + 500ms).round_down(1s))}{mark}" }]
   for place, turn in forecast.order().first_items(turns_shown) {
     file = forecast.watch.transfers.key_at(turn.index).file
-    if place > 0 { runs.push(Run { text: " → ", style: look.muted }) }
+    runs.push(if place == 0 { Run { text: ": " } } else { Run { text: " → ", style: look.muted } })
     if turn.wait is some(wait) {
       runs.push(Run { text: file })
       runs.push(Run { text: " {look.countdown(wait)}", style: look.muted })
@@ -306,7 +306,10 @@ fn completion_text(forecast: Forecast, row: Row) -> (Text, Style) {
   if forecast.watch.has_completed(row.edition) { return ("✓ complete", look.good) }
 
   match forecast.outlook_of(row.edition) {
-    :unknown(doubt) => (doubt.label, if doubt is :learning { look.muted } else { look.warning })
+    :unknown(doubt) => (
+      doubt.label,
+      if doubt is :learning | :too_long | :no_pace { look.muted } else { look.warning },
+    )
     :expected(timetable) => {
       holes = forecast.watch.transfers[row.edition].holes
       wait = timetable.until_complete(holes) else panic("an unfinished edition has a hole")

@@ -1020,7 +1020,7 @@ test "an edition that doesn't fit in the given lap reads learning" {
   seconds = each(30, 10, 2)
   var desk = Desk.new(lap: 1s * seconds)
   expect desk.listed_files() == ["a v1 3/4 learning", "b v1 3/4 off air"]
-  expect desk.screen().contains("Loop of {clock_of(seconds)} (given):\n")
+  expect desk.screen().contains("Loop of {clock_of(seconds)} (given)\n")
 }
 
 test "a given lap is believed even if it's far longer than the log's" {
