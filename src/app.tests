@@ -383,3 +383,16 @@ test "every piece counts, in order, however long the receiver takes to follow a 
   expect state.watch.transfers.all((_, transfer) => transfer.repeats == 0)
   expect (state.skipped?.count else 0) == damaged
 }
+
+test "a save works as soon as the receiver writes again, after many idle rotations" {
+  append("log", "")
+  var state = App.new("log", "request")
+  for number in 0..40 {
+    state.poll()
+    io.rename("log", "log.{number}")
+    append("log", "")
+  }
+
+  append("log", log_of(["a v1 1/2"]))
+  expect state.save_request(start) == "1 piece of 1 file"
+}

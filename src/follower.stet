@@ -48,19 +48,24 @@ pub fn Follower.read_chunk(edit self, path: Path, handle: fn(Size, Size, [u8]) -
 
 fn Follower.advance(edit self, handle: fn(Size, Size, [u8]) -> Bool) -> Bool {
   // Only a sound line shows that the receiver has moved on, since a rotator may write the others.
-  // The old log is read once more after that, so that its last lines can't slip in between.
-  is_replaced = @logs.find_last_where(log => log.has_sound_line) is some(index) and index > 0
-  for edit log in @logs {
-    has_more = log.place.advance(log.file, (number, line) => {
-      if handle(log.number, number, line) { log.has_sound_line = true }
-    })
-
-    if has_more { return true }
-    if is_replaced { break }
+  // Each old log is read once more after that, so that its last lines can't slip in between.
+  replaced = @logs.find_last_where(log => log.has_sound_line) else 0
+  for _ in 0..replaced {
+    if @logs[0].advance(handle) { return true }
+    @close(0)
   }
 
-  if is_replaced { @close(0) }
-  is_replaced
+  for edit log in @logs {
+    if log.advance(handle) { return true }
+  }
+
+  false
+}
+
+fn Log.advance(edit self, handle: fn(Size, Size, [u8]) -> Bool) -> Bool {
+  @place.advance(@file, (line_number, line) => {
+    if handle(@number, line_number, line) { @has_sound_line = true }
+  })
 }
 
 pub fn Follower.open_if_new(edit self, path: Path) {
