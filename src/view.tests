@@ -1197,3 +1197,100 @@ test "a row that reads learning is told to wait for a repeat just when the loop'
       == (is_learning and not is_waiting)
   }
 }
+
+test "a log that's dated an hour ahead reads check clock, and has no last piece" {
+  append(log_of(["a v1 1/2"], 3600))
+  var desk = Desk.new()
+  expect desk.listed_files() == ["a v1 1/2 check clock"]
+  expect desk.screen().contains("No countdown: the log is dated in the future.")
+  expect not desk.screen().lines()[0].contains("last piece")
+  expect desk.request() == ["a v1 2/2"]
+}
+
+test "a lap that was learned before the log's clock was put right is kept" {
+  for (piece, age) in [(1, 95), (2, 85), (4, 65), (1, 55), (2, 45), (4, 25)] {
+    append(log_of(["a v1 {piece}/4"], 3600 - age))
+  }
+
+  append(aged_log([("a v1 1", 15), ("a v1 2", 5)]))
+  var desk = Desk.new()
+  expect desk.screen().contains("Loop of 0:40: a on air\n")
+  expect desk.screen().contains("last piece 0:05 ago")
+  expect desk.listed_files() == ["a v1 3/4 0:05 0:05"]
+}
+
+test "without a list, an edition that's cut short has no tally, and isn't requested" {
+  append(log_of(["a v1 1/1", "a v1 2/12"], -1))
+  var desk = Desk.new()
+  screen = desk.screen()
+  expect screen.contains("0 of 2 complete") and desk.listed_files()[0] == "a v1 1/1 cut short"
+  expect screen.contains("Not requested: its only line seems to be cut short.")
+  expect ["missing in", "Every piece is here", "ignored"].all(tally => not screen.contains(tally))
+  expect desk.request() == ["a v1 1,3-12/12"]
+}
+
+test "the caption says why a listed edition has no countdown" {
+  append(log_of(["a v1 1/3", "d v1 1/2", "d v2 1/2"], -2))
+  var desk = Desk.new(list: "a v1 12\nc v1 1\nd v1 2\n")
+  expect desk.listed_files()[..3]
+    == ["a v1 0/12 check total", "c v1 0/1 not heard", "d v1 1/2 replaced"]
+  expect desk.screen().contains("No countdown: the log gives it another total.")
+  expect desk.press(down).contains("No countdown: none of its pieces has arrived.")
+  expect desk.press(down).contains("No countdown: a newer edition has taken its place.")
+  expect desk.request() == ["a v1 1-12/12", "c v1 1/1", "d v1 2/2"]
+}
+
+test "a copy's damaged lines are counted again, but its pieces aren't" {
+  append("")
+  io.save("log.1", log_of(["a v1 1/3"]) + "junk\n")
+  io.save("copy", io.read("log.1"))
+  var desk = Desk.new(older: ["log.1", "copy"])
+  expect desk.screen().contains("Skipped 2 lines. Line 2 of copy:")
+  expect desk.listed_files() == ["a v1 1/3 learning"]
+  expect desk.screen().contains(" 0 repeats ignored")
+}
+
+test "while a folder has the log's name, the old log is followed, but nothing is saved" {
+  append(log_of(["a v1 1/3"]))
+  var desk = Desk.new()
+  io.rename("log", "log.1")
+  io.make_folders("log")
+  desk.wait(1s)
+  expect desk.screen().contains("Waiting for the log")
+
+  io.append_lines("log.1", log_of(["a v1 2/3"], 1))
+  desk.wait(1s)
+  expect desk.listed_files() == ["a v1 2/3 learning"]
+  expect desk.press("s").contains("Not saved: the log hasn't been read to its end")
+
+  io.remove("log")
+  append("")
+  desk.wait(1s)
+  expect not desk.screen().contains("Waiting for the log")
+  expect desk.request() == ["a v1 3/3"]
+}
+
+const end_key = "\x1b[F"
+const page_up = "\x1b[5~"
+const page_down = "\x1b[6~"
+
+test "End, Page Up and Page Down choose a file" {
+  append(log_of(["f1 v1 1/2", "f2 v1 1/2", "f3 v1 1/2"], -2))
+  var desk = Desk.new((80, 24))
+  for (key, order) in [(end_key, "f1 f2 ▸f3"), (page_up, "▸f1 f2 f3"), (page_down, "f1 f2 ▸f3")] {
+    _ = desk.press(key)
+    expect desk.row_order() == order
+  }
+}
+
+test "the map needs 72 columns, and the next hole needs 60" {
+  append(log_of(["a v1 1/2"]))
+  (width, titles) = each(
+    (72, "Map Next hole Complete in"),
+    (71, "Next hole Complete in"),
+    (60, "Next hole Complete in"),
+    (59, "Complete in"),
+  )
+  var desk = Desk.new((width, 24))
+  expect desk.screen().lines()[3] == "│ File Edition Pieces {titles} │"
+}
