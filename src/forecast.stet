@@ -34,8 +34,9 @@ pub type Forecast {
   // The lap was learned or given, but nothing at all has been heard for several laps.
   pub readonly is_link_silent: Bool = false,
 }
+  claim @watch.timing.is_up_to_date
   claim if @lap is not none { @watch.has_seen_repeat() }
-  claim if @lap is some(lap) and @watch.given_lap is some(given) { lap == given }
+  claim if @lap is some(lap) and @watch.timing.given_lap is some(given) { lap == given }
 
 // Whether an edition is still being sent, going by this lap.
 pub spec fn is_live(watch: Watch, edition: Edition, rhythm: Rhythm, lap: Lap, now: Moment) -> Bool {
@@ -44,14 +45,16 @@ pub spec fn is_live(watch: Watch, edition: Edition, rhythm: Rhythm, lap: Lap, no
 
 // Whether the edition at `index` has been seen to go round, and is still being sent.
 pub spec fn is_looping(watch: Watch, index: Int, now: Moment) -> Bool {
-  watch.transfers.entry_list().get(index) is some(entry)
-    and entry.value.rhythm.lap() is some(lap)
-    and is_live(watch, entry.key, entry.value.rhythm, watch.given_lap else lap, now)
+  watch.timing.is_up_to_date
+    and watch.transfers.entry_list().get(index) is some(entry)
+    and watch.timing.rhythm(index).lap() is some(lap)
+    and is_live(watch, entry.key, watch.timing.rhythm(index), watch.timing.given_lap else lap, now)
 }
 
 // The loop is timed by its largest live edition, which is the least likely to be lost whole, or to
 // be sent more than once in a lap. If those tie, it's the one that arrived first.
 pub fn Forecast.new(watch: Watch, now: Moment) -> Forecast {
+  require watch.timing.is_up_to_date
   claim identical(result.watch, watch)
   claim result.now == now
 
@@ -60,43 +63,44 @@ pub fn Forecast.new(watch: Watch, now: Moment) -> Forecast {
     if is_looping(watch, index, now) { result.lap is not none }
   }
 
-  claim if result.pace is not none or (result.lap is not none and watch.given_lap is none) {
+  claim if result.pace is not none or (result.lap is not none and watch.timing.given_lap is none) {
     any index in 0..watch.transfers.size {
-      rhythm = watch.transfers.value_at(index).rhythm
+      rhythm = watch.timing.rhythm(index)
       is_looping(watch, index, now)
-        and result.lap == (watch.given_lap else rhythm.lap())
-        and result.pace == rhythm.pace(watch.given_lap)
+        and result.lap == (watch.timing.given_lap else rhythm.lap())
+        and result.pace == rhythm.pace(watch.timing.given_lap)
     }
   }
 
-  claim if watch.given_lap is some(given) {
-    result.is_link_silent == (watch.last_heard is some(time) and now - time > given * 3)
+  claim if watch.timing.given_lap is some(given) {
+    result.is_link_silent == (watch.timing.last_heard() is some(time) and now - time > given * 3)
   }
 
   var forecast = Forecast { watch, now }, largest = 0, its_turn = 0, last_lap = 0s, last_turn = 0
-  for edition, transfer in watch.transfers {
+  for at in 0..watch.transfers.size {
     invariant (largest > 0) == (forecast.lap is not none)
-    invariant every index in 0..watch.transfers.size {
-      largest > 0 or _rest.has(watch.transfers.key_at(index)) or not is_looping(watch, index, now)
-    }
+    invariant every index in 0..at { largest > 0 or not is_looping(watch, index, now) }
 
-    lap = lap_of(watch, transfer.rhythm) else continue
-    turn = transfer.rhythm.previous.turn
+    edition = watch.transfers.key_at(at)
+    rhythm = watch.timing.rhythm(at)
+    lap = lap_of(watch, rhythm) else continue
+    turn = rhythm.previous.turn
     if turn > last_turn { (last_lap, last_turn) = (lap, turn) }
-    is_better = (edition.total, its_turn) > (largest, transfer.first_turn)
-    if is_better and doubt_about(watch, edition, transfer.rhythm, lap, now) is none {
-      forecast = Forecast { watch, now, lap, pace: transfer.rhythm.pace(watch.given_lap) }
-      (largest, its_turn) = (edition.total, transfer.first_turn)
+    is_better = (edition.total, its_turn) > (largest, rhythm.first_turn)
+    if is_better and doubt_about(watch, edition, rhythm, lap, now) is none {
+      forecast = Forecast { watch, now, lap, pace: rhythm.pace(watch.timing.given_lap) }
+      (largest, its_turn) = (edition.total, rhythm.first_turn)
     }
   }
 
   // The loop may once have been longer, so this goes by the lap of the edition that was heard last.
-  if (watch.given_lap else Lap.of(last_lap)) is some(lap) and watch.last_heard is some(time) {
+  if (watch.timing.given_lap else Lap.of(last_lap)) is some(lap)
+      and watch.timing.last_heard() is some(time) {
     forecast.is_link_silent = now - time > lap * laps_to_wait
   }
 
   // A learned lap is given up with the editions that showed it, but a given one outlasts them.
-  if watch.given_lap is some(given) and last_lap > 0s and not forecast.is_link_silent {
+  if watch.timing.given_lap is some(given) and last_lap > 0s and not forecast.is_link_silent {
     forecast.lap = given
   }
 
@@ -106,7 +110,7 @@ pub fn Forecast.new(watch: Watch, now: Moment) -> Forecast {
 // Returns none until the edition has gone round, since even a given lap has to wait for a repeat.
 fn lap_of(watch: Watch, rhythm: Rhythm) -> Lap? {
   learned = try rhythm.lap()
-  watch.given_lap else learned
+  watch.timing.given_lap else learned
 }
 
 fn doubt_about(watch: Watch, edition: Edition, rhythm: Rhythm, lap: Lap?, now: Moment) -> Doubt? {
@@ -122,10 +126,10 @@ pub spec fn Forecast.is_waiting_for_repeat(self) -> Bool { @lap is none and not 
 // The pace and the lap that an edition's countdowns go by, or none if it shouldn't have any.
 pub spec fn Forecast.timing(self, index: Int) -> (Pace, Lap)? {
   entry = try @watch.transfers.entry_list().get(index)
-  rhythm = entry.value.rhythm
+  rhythm = @watch.timing.rhythm(index)
   own_lap = try (rhythm.lap() else @lap)
-  lap = @watch.given_lap else min(own_lap, @lap else own_lap)
-  pace = if rhythm.pace(@watch.given_lap) is some(own) and not own.joins_passes(lap) {
+  lap = @watch.timing.given_lap else min(own_lap, @lap else own_lap)
+  pace = if rhythm.pace(@watch.timing.given_lap) is some(own) and not own.joins_passes(lap) {
     own
   } else {
     try @pace
@@ -144,30 +148,31 @@ pub fn Forecast.outlook(self, index: Size) -> Outlook {
   claim if result is :unknown(:learning) { @is_waiting_for_repeat() }
 
   // However long the log's laps seem, no piece is said to be more than one given lap away.
-  claim if result is :expected(timetable) and @watch.given_lap is some(given) {
-    lead = max(@watch.transfers.value_at(index).rhythm.latest.time - @now, 0s)
+  claim if result is :expected(timetable) and @watch.timing.given_lap is some(given) {
+    lead = max(@watch.timing.rhythm(index).latest.time - @now, 0s)
     every piece in 1..=timetable.total { timetable.wait_for(piece) <= given + lead }
   }
 
   // Every live edition that fits the lap has a countdown, which runs from its own latest piece.
   claim (result is :expected(_)) == (@timing(index) is not none)
   claim if result is :expected(timetable) and @timing(index) is some((pace, lap)) {
-    entry = @watch.transfers.entry_list()[index]
-    timetable == Timetable.of(entry.key.total, pace, lap, entry.value.rhythm.latest, @now)
+    total = @watch.transfers.key_at(index).total
+    timetable == Timetable.of(total, pace, lap, @watch.timing.rhythm(index).latest, @now)
   }
 
   edition = @watch.transfers.key_at(index)
   transfer = @watch.transfers.value_at(index)
   if @watch.is_cut_short(edition, transfer) { return :unknown(:cut_short) }
 
-  rhythm = transfer.rhythm
+  rhythm = @watch.timing.rhythm(index)
   known_lap = shorter(lap_of(@watch, rhythm), @lap)
-  if doubt_about(@watch, edition, rhythm, @watch.given_lap else known_lap, @now) is some(doubt) {
+  if doubt_about(@watch, edition, rhythm, @watch.timing.given_lap else known_lap, @now)
+      is some(doubt) {
     return :unknown(doubt)
   }
 
   lap = known_lap else return :unknown(if @is_link_silent { :off_air } else { :learning })
-  heard_pace = rhythm.pace(@watch.given_lap)
+  heard_pace = rhythm.pace(@watch.timing.given_lap)
   own_pace = if heard_pace?.joins_passes(lap) == true { none } else { heard_pace }
   pace = own_pace else @pace else return :unknown(:no_pace)
   timetable = Timetable.of(edition.total, pace, lap, rhythm.latest, @now)

@@ -81,6 +81,8 @@ fn Stopwatch.measure(edit self, from: Moment, to: Moment, total: Piece, pace: Pa
 
 pub type Rhythm {
   total: Piece,
+  // The turn at which the edition's first piece arrived.
+  pub readonly first_turn: Size,
   // The ends of what has been heard of the current pass.
   earliest: Sighting,
   pub readonly latest: Sighting,
@@ -123,7 +125,14 @@ pub fn Rhythm.new(total: Piece, first: Sighting) -> Rhythm {
     trusted_from: first.time,
   }
 
-  Rhythm { total, earliest: first, latest: first, previous: first, stopwatch }
+  Rhythm {
+    total,
+    first_turn: first.turn,
+    earliest: first,
+    latest: first,
+    previous: first,
+    stopwatch,
+  }
 }
 
 fn stretch_of(piece: Piece, total: Piece) -> Int { (piece - 1) / total.ceil_div(stretches) }

@@ -119,7 +119,7 @@ fn save(edit state: App, now: Moment) -> Run {
 fn header(forecast: Forecast, checklist: Checklist?) {
   ui.row(gap: 3, () => {
     ui.label("One Way Transfer Watch", style: look.strong, width: :fill)
-    if forecast.watch.last_heard is some(time) and forecast.now - time >= 2s {
+    if forecast.watch.timing.last_heard() is some(time) and forecast.now - time >= 2s {
       ui.label("last piece {look.clock(forecast.now - time)} ago", style: look.muted)
     }
 
@@ -183,7 +183,7 @@ fn loop_order(forecast: Forecast) {
     return ui.label("Loop: waiting for it to repeat", style: look.muted)
   }
 
-  mark = if forecast.watch.given_lap is none { "" } else { " (given)" }
+  mark = if forecast.watch.timing.given_lap is none { "" } else { " (given)" }
   var runs: List<Run> = [Run { text: "Loop of {look.clock((lap + 500ms).round_down(1s))}{mark}" }]
   for place, turn in forecast.order().first_items(turns_shown) {
     file = forecast.watch.transfers.key_at(turn.index).file

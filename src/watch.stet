@@ -1,46 +1,16 @@
-// All that the log has told us, edition by edition.
-import ./arrival { Arrival, Edition, Piece }
+// Which pieces the log has told of, edition by edition. When they came is left to `Timing`.
+import ./arrival { Arrival, Edition }
 import ./holes { Holes }
-import ./rhythm { Lap, Rhythm, Sighting, max_lateness }
-
-// Only this many lines are kept to be timed again, to bound the memory. On a link so fast that a
-// late line belongs before them all, its rhythm sets it aside.
-const max_recent = 100_000
+import ./rhythm { Lap, Rhythm }
+import ./timing { Timing }
 
 // `repeats` counts the arrivals of pieces that were already here.
-pub type Transfer {
-  pub readonly holes: Holes,
-  // Until its first line is timed, this has just a sighting at turn 0.
-  pub readonly rhythm: Rhythm,
-  pub readonly repeats: Size = 0,
-  // The turn at which its first piece arrived.
-  pub readonly first_turn: Size = 0,
-  // The rhythm as it was before the watch's recent lines, if it has any of them.
-  checkpoint: Box<Rhythm>? = none,
-}
-  claim if @rhythm.lap() is not none { @repeats > 0 }
-  claim @rhythm.latest.piece <= @holes.total
-  claim if @checkpoint is some(earlier) {
-    (earlier.value.lap() is none or @repeats > 0) and earlier.value.latest.piece <= @holes.total
-  }
-
-// `index` is its edition's position in the watch's transfers.
-data Line { index: Size, piece: Piece, time: Moment, era: Size }
+pub type Transfer { pub readonly holes: Holes, pub readonly repeats: Size = 0 }
 
 pub type Watch {
-  // In the order that they were first heard.
+  // In the order that they were first heard. The timing knows each by its position here.
   pub readonly transfers: Map<Edition, Transfer>,
-  // The loop's length, if the operator has said what it is.
-  pub readonly given_lap: Lap?,
-  // The time on the log's last piece that wasn't late.
-  pub readonly last_heard: Moment? = none,
-  // How many times the log's clock has been set back.
-  era: Size = 0,
-  // The lines that a late one could still come before. The first `timed_count` have been timed.
-  recent: List<Line> = [],
-  timed_count: Size = 0,
-  // How many pieces arrived before those, counting repeats.
-  turns: Size = 0,
+  pub readonly timing: Timing,
   // For each file, the turn at which its newest edition was first heard.
   debuts: Map<Text, Size> = Map(),
   // What the lines of these editions would seem to name, if they were cut short.
@@ -50,6 +20,11 @@ pub type Watch {
 }
   claim every edition, transfer in @transfers { transfer.holes.total == edition.total }
   claim every edition: Edition { @cut_forms.has(edition) == @has_longer_total(edition) }
+  claim @timing.size() == @transfers.size
+  claim every index in 0..@transfers.size {
+    @timing.total_at(index) == @transfers.key_at(index).total
+      and @timing.has_repeats_at(index) == (@transfers.value_at(index).repeats > 0)
+  }
 
 pub spec fn Watch.has_longer_total(self, edition: Edition) -> Bool {
   any whole: Edition { @transfers.has(whole) and edition.is_cut_from(whole) }
@@ -99,17 +74,10 @@ pub spec fn Watch.has_gained(self, earlier: Watch, arrival: Arrival) -> Bool {
   }
 }
 
-spec fn Watch.has_same_pieces_at(self, index: Int, earlier: Watch) -> Bool {
-  (now, then) = (@transfers.value_at(index), earlier.transfers.value_at(index))
-  @transfers.key_at(index) == earlier.transfers.key_at(index)
-    and identical(now.holes, then.holes)
-    and now.repeats == then.repeats
-}
-
 pub fn Watch.new(given_lap: Lap? = none) -> Watch {
-  claim result.transfers.is_empty() and result.given_lap == given_lap
+  claim result.transfers.is_empty() and result.timing.given_lap == given_lap
 
-  Watch { transfers: Map(), given_lap }
+  Watch { transfers: Map(), timing: Timing.new(given_lap) }
 }
 
 pub fn Watch.has(self, arrival: Arrival) -> Bool {
@@ -121,7 +89,7 @@ pub fn Watch.has(self, arrival: Arrival) -> Bool {
 
 // The piece counts at once, but it isn't timed until `update_timing`.
 pub fn Watch.record(edit self, arrival: Arrival) {
-  claim @given_lap == old @given_lap
+  claim @timing.given_lap == old @timing.given_lap
   claim @has_gained(old self, arrival)
   claim every edition: Edition {
     @transfers.has(edition) == ((old @transfers).has(edition) or edition == arrival.edition)
@@ -136,83 +104,32 @@ pub fn Watch.record(edit self, arrival: Arrival) {
 
   claim @has_seen_repeat() == ((old self).has_seen_repeat() or not is_new)
 
-  // This very piece waits to be timed, at the log's time for it.
-  claim @recent.last() is some(line)
-    and @transfers.position(arrival.edition) == line.index
-    and line.piece == arrival.piece
-    and line.time == arrival.time
-
-  index = @transfers.position(arrival.edition) else @transfers.size
-  if index < @transfers.size {
+  edition = arrival.edition
+  if @transfers.position(edition) is some(index) {
     edit transfer = @transfers.value_at(index)
-    if not transfer.holes.fill(arrival.piece) { transfer.repeats += 1 }
+    is_repeat = not transfer.holes.fill(arrival.piece)
+    if is_repeat { transfer.repeats += 1 }
+    @timing.add(index, arrival.piece, arrival.time, is_repeat)
   } else {
-    var holes = Holes.new(arrival.edition.total)
+    var holes = Holes.new(edition.total)
     _ = holes.fill(arrival.piece)
-    untimed = Sighting { piece: arrival.piece, time: arrival.time, turn: 0 }
-    @transfers[arrival.edition] = Transfer { holes, rhythm: Rhythm.new(holes.total, untimed) }
-    @cut_forms.extend(arrival.edition.cut_forms())
-    @tags.put((arrival.edition.file, arrival.edition.tag))
+    @transfers[edition] = Transfer { holes }
+    @cut_forms.extend(edition.cut_forms())
+    @tags.put((edition.file, edition.tag))
+    @timing.add_first(edition.total, arrival.piece, arrival.time)
   }
-
-  lateness = (@last_heard else arrival.time) - arrival.time
-  if lateness > max_lateness { @era += 1 }
-  if not (0s < lateness <= max_lateness) { @last_heard = arrival.time }
-  @recent.push(Line { index, piece: arrival.piece, time: arrival.time, era: @era })
 }
 
-// Brings the rhythms and the replaced editions up to date with what has been recorded.
-//
-// Pieces are timed in the order that they arrived, which isn't always the order of their lines. So
-// while a late line could still come before one, its effect is undone at the next update, and it's
-// timed again.
+// Brings the timing and the replaced editions up to date with what has been recorded.
 pub fn Watch.update_timing(edit self) {
   // It changes no piece, no count of repeats and no given lap.
-  claim @given_lap == old @given_lap and @transfers.size == old @transfers.size
-  claim every index in 0..@transfers.size { @has_same_pieces_at(index, old self) }
+  claim identical(@transfers, old @transfers) and @timing.given_lap == old @timing.given_lap
+  claim @timing.is_up_to_date
 
-  // No time or piece is made up.
-  claim before Transfer.hear(_, seen, _, _) {
-    any line in old @recent { line.piece == seen.piece and line.time == seen.time }
+  for index in @timing.update() {
+    edition = @transfers.key_at(index)
+    if not @cut_forms.has(edition) { @debuts[edition.file] = @timing.rhythm(index).first_turn }
   }
-
-  if @recent.size == @timed_count { return }
-  for line in @recent[..@timed_count] { @transfers.value_at(line.index).rewind() }
-  @recent.sort_by(line => (line.era, line.time))
-
-  newest = @recent[@recent.size - 1]
-  past =
-    @recent.partition_point(line => line.era < newest.era or line.time < newest.time - max_lateness)
-  settled = max(past, @recent.size - max_recent)
-  for at, line in @recent {
-    seen = Sighting { piece: line.piece, time: line.time, turn: @turns + at + 1 }
-    is_debut = @transfers.value_at(line.index).hear(seen, at < settled, @given_lap)
-    edition = @transfers.key_at(line.index)
-    if is_debut and not @cut_forms.has(edition) { @debuts[edition.file] = seen.turn }
-  }
-
-  @recent.remove_range(0, settled)
-  (@turns, @timed_count) = (@turns + settled, @recent.size)
-}
-
-// Returns true if this is the edition's first piece. Unless it's settled, `rewind` undoes it.
-fn Transfer.hear(edit self, seen: Sighting, is_settled: Bool, given_lap: Lap?) -> Bool {
-  require seen.piece <= @holes.total
-  claim @rhythm.previous == seen
-
-  if not is_settled and @checkpoint is none { @checkpoint = Box.of(@rhythm) }
-  is_first = @rhythm.previous.turn == 0
-  if is_first {
-    (@rhythm, @first_turn) = (Rhythm.new(@holes.total, seen), seen.turn)
-  } else {
-    @rhythm.hear(seen, @repeats > 0, given_lap)
-  }
-
-  is_first
-}
-
-fn Transfer.rewind(edit self) {
-  if @checkpoint.take() is some(earlier) { @rhythm = earlier.value }
 }
 
 // A receiver that dies in "1/12" may leave "1/1", and then begin a new line. That gives an edition
