@@ -3,7 +3,7 @@
 // length, that's what tells one pass from the next.
 import ./arrival { Piece }
 
-// Lines this close together may be out of order, or be a copy of one piece that came twice.
+// Pieces this close together may have changed places, or be two copies of one.
 const jitter = 1s
 
 // No piece or line is later than this, however slow the pace seems after an outage. A line that's
@@ -155,6 +155,7 @@ fn Rhythm.pace_given(self, lap: Lap?) -> Pace? {
   Pace { pieces, time: @latest.time - @earliest.time, longest_silence: @longest_silence }
 }
 
+// Pieces come here in the order that they arrived, since late lines have been put in their places.
 // `has_repeats` says whether any of the edition's pieces has arrived twice.
 pub fn Rhythm.hear(edit self, seen: Sighting, has_repeats: Bool, given_lap: Lap?) {
   claim if not has_repeats { @lap() == (old self).lap() }
@@ -200,7 +201,7 @@ pub fn Rhythm.hear(edit self, seen: Sighting, has_repeats: Bool, given_lap: Lap?
   is_echo = seen.piece == @previous.piece and seen.turn == @previous.turn + 1
   @previous = seen
 
-  if seen.time < @latest.time - max_lateness { return @restart_clock(seen) }
+  if seen.time < @latest.time { return @hear_backdated(seen) }
   if is_echo or @is_straggler(seen, given_lap) { return }
 
   silence = seen.time - @latest.time
@@ -234,16 +235,23 @@ fn Rhythm.first_guess(self, seen: Sighting) -> Pace? {
   Pace { pieces, time: silence, longest_silence: silence }
 }
 
-// The log's clock has gone back, so no earlier time can be compared with a later one.
-fn Rhythm.restart_clock(edit self, seen: Sighting) {
+// Only two kinds of line are still dated before the latest piece when they get here: one that
+// follows a setting back of the log's clock, and a late one that so many others overtook that they
+// were settled without it.
+fn Rhythm.hear_backdated(edit self, seen: Sighting) {
+  // A late line is set aside, and so is any from a clock that has all but caught up again.
+  if seen.time >= @latest.time - max_lateness { return }
+
+  // No earlier time can be compared with a later one, but the lap is still good.
   (@earliest, @latest, @longest_silence) = (seen, seen, 0s)
   @stopwatch = Stopwatch { lap: @stopwatch.lap, trusted_from: seen.time }
 }
 
-// Whether this is a late piece or a copy, since the sender can't have come round to it so soon.
+// Whether this is a copy, or a piece that the link delivered out of turn, since the sender can't
+// have come round to it so soon. Unlike a late line, it's dated after the pieces that overtook it.
 fn Rhythm.is_straggler(self, seen: Sighting, given_lap: Lap?) -> Bool {
+  if seen.piece > @latest.piece { return false }
   elapsed = seen.time - @latest.time
-  if seen.piece > @latest.piece { return elapsed < 0s }
   if elapsed <= jitter { return true }
 
   // The margin is wide because the pace may be a poor guess.

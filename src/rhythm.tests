@@ -4,6 +4,7 @@ import ./logs { start }
 type Listener {
   rhythm: Rhythm? = none,
   arrived: Set<Int> = Set(),
+  has_repeats: Bool = false,
   turns: Size = 0,
   given_lap: Lap? = none,
 }
@@ -11,9 +12,9 @@ type Listener {
 fn Listener.hear(edit self, time: Duration, piece: Piece) {
   @turns += 1
   seen = Sighting { piece, time: start + time, turn: @turns }
-  is_repeat = not @arrived.add(piece)
+  if not @arrived.add(piece) { @has_repeats = true }
   if edit @rhythm is some(rhythm) {
-    rhythm.hear(seen, is_repeat, @given_lap)
+    rhythm.hear(seen, @has_repeats, @given_lap)
   } else {
     @rhythm = Rhythm.new(10, seen)
   }
@@ -84,6 +85,15 @@ test "a piece that comes late doesn't begin a pass" {
   listener.pass(0s, [1, 2, 4, 5])
   listener.hear(10s, each(3, 4))
   expect listener.rhythm?.latest.piece == 5 and listener.rhythm?.lap() is none
+}
+
+test "a piece that's dated up to 10 s back is set aside, and one from further back starts afresh" {
+  var listener = Listener {}
+  listener.pass(0s)
+  listener.pass(60s, [1, 2])
+  (back, latest) = each((1ms, 2), (10s, 2), (10s + 1ms, 5))
+  listener.hear(62s - back, 5)
+  expect listener.rhythm?.latest.piece == latest and listener.rhythm?.lap() == 60s
 }
 
 test "one line with a wild time, or a clock that's put back, doesn't spoil the lap" {
