@@ -2,6 +2,7 @@
 import ./arrival { Edition }
 import ./rhythm { Lap, Pace, Rhythm, fits }
 import ./timetable { Timetable }
+import ./timing { Timing }
 import ./watch { Watch }
 
 // An edition that has been silent for this many laps has probably left the loop.
@@ -47,12 +48,10 @@ pub spec fn is_live(watch: Watch, edition: Edition, rhythm: Rhythm, lap: Lap, no
 pub spec fn is_looping(watch: Watch, index: Int, now: Moment) -> Bool {
   watch.timing.is_up_to_date
     and watch.transfers.entry_list().get(index) is some(entry)
-    and watch.timing.rhythm(index).lap() is some(lap)
+    and watch.timing.rhythm(index).learned_lap() is some(lap)
     and is_live(watch, entry.key, watch.timing.rhythm(index), watch.timing.given_lap else lap, now)
 }
 
-// The loop is timed by its largest live edition, which is the least likely to be lost whole, or to
-// be sent more than once in a lap. If those tie, it's the one that arrived first.
 pub fn Forecast.new(watch: Watch, now: Moment) -> Forecast {
   require watch.timing.is_up_to_date
   claim identical(result.watch, watch)
@@ -67,8 +66,8 @@ pub fn Forecast.new(watch: Watch, now: Moment) -> Forecast {
     any index in 0..watch.transfers.size {
       rhythm = watch.timing.rhythm(index)
       is_looping(watch, index, now)
-        and result.lap == (watch.timing.given_lap else rhythm.lap())
-        and result.pace == rhythm.pace(watch.timing.given_lap)
+        and result.lap == (watch.timing.given_lap else rhythm.learned_lap())
+        and result.pace == rhythm.pace()
     }
   }
 
@@ -76,41 +75,77 @@ pub fn Forecast.new(watch: Watch, now: Moment) -> Forecast {
     result.is_link_silent == (watch.timing.last_heard() is some(time) and now - time > given * 3)
   }
 
-  var forecast = Forecast { watch, now }, largest = 0, its_turn = 0, last_lap = 0s, last_turn = 0
-  for at in 0..watch.transfers.size {
-    invariant (largest > 0) == (forecast.lap is not none)
-    invariant every index in 0..at { largest > 0 or not is_looping(watch, index, now) }
-
-    edition = watch.transfers.key_at(at)
-    rhythm = watch.timing.rhythm(at)
-    lap = lap_of(watch, rhythm) else continue
-    turn = rhythm.previous.turn
-    if turn > last_turn { (last_lap, last_turn) = (lap, turn) }
-    is_better = (edition.total, its_turn) > (largest, rhythm.first_turn)
-    if is_better and doubt_about(watch, edition, rhythm, lap, now) is none {
-      forecast = Forecast { watch, now, lap, pace: rhythm.pace(watch.timing.given_lap) }
-      (largest, its_turn) = (edition.total, rhythm.first_turn)
-    }
-  }
-
-  // The loop may once have been longer, so this goes by the lap of the edition that was heard last.
-  if (watch.timing.given_lap else Lap.of(last_lap)) is some(lap)
-      and watch.timing.last_heard() is some(time) {
-    forecast.is_link_silent = now - time > lap * laps_to_wait
+  is_link_silent = is_silent(watch.timing, now)
+  if loop_setter(watch, now) is some(index) {
+    rhythm = watch.timing.rhythm(index)
+    return Forecast { watch, now, lap: rhythm.lap(), pace: rhythm.pace(), is_link_silent }
   }
 
   // A learned lap is given up with the editions that showed it, but a given one outlasts them.
-  if watch.timing.given_lap is some(given) and last_lap > 0s and not forecast.is_link_silent {
-    forecast.lap = given
+  is_going_on = not is_link_silent and has_any_gone_round(watch.timing)
+  Forecast {
+    watch,
+    now,
+    lap: if is_going_on { watch.timing.given_lap } else { none },
+    is_link_silent,
   }
-
-  forecast
 }
 
-// Returns none until the edition has gone round, since even a given lap has to wait for a repeat.
-fn lap_of(watch: Watch, rhythm: Rhythm) -> Lap? {
-  learned = try rhythm.lap()
-  watch.timing.given_lap else learned
+// The loop is timed by its largest looping edition, which is the least likely to be lost whole, or
+// to be sent more than once in a lap. If those tie, it's the one that arrived first.
+fn loop_setter(watch: Watch, now: Moment) -> Size? {
+  require watch.timing.is_up_to_date
+  claim if result is some(index) {
+    is_looping(watch, index, now)
+  } else {
+    every index in 0..watch.transfers.size { not is_looping(watch, index, now) }
+  }
+
+  var best: Size? = none, best_rank = (0, 0)
+  for index in 0..watch.transfers.size {
+    rhythm = watch.timing.rhythm(index)
+    rank = (rhythm.total, -rhythm.first_turn)
+    if rank <= best_rank or not rhythm.has_gone_round() { continue }
+    if doubt_about(watch, watch.transfers.key_at(index), rhythm, rhythm.lap(), now) is none {
+      (best, best_rank) = (index, rank)
+    }
+  }
+
+  best
+}
+
+fn is_silent(timing: Timing, now: Moment) -> Bool {
+  require timing.is_up_to_date
+
+  timing.last_heard() is some(time)
+    and last_lap(timing) is some(lap)
+    and now - time > lap * laps_to_wait
+}
+
+// The lap of the edition that was heard last, of those that have one. The loop may once have been
+// longer, so no other will do for judging a silence.
+fn last_lap(timing: Timing) -> Lap? {
+  require timing.is_up_to_date
+
+  var last: Lap? = none, its_turn = -1
+  for index in 0..timing.size() {
+    rhythm = timing.rhythm(index)
+    if rhythm.previous.turn > its_turn and rhythm.lap() is some(lap) {
+      (last, its_turn) = (lap, rhythm.previous.turn)
+    }
+  }
+
+  last
+}
+
+fn has_any_gone_round(timing: Timing) -> Bool {
+  require timing.is_up_to_date
+
+  for index in 0..timing.size() {
+    if timing.rhythm(index).has_gone_round() { return true }
+  }
+
+  false
 }
 
 fn doubt_about(watch: Watch, edition: Edition, rhythm: Rhythm, lap: Lap?, now: Moment) -> Doubt? {
@@ -127,13 +162,9 @@ pub spec fn Forecast.is_waiting_for_repeat(self) -> Bool { @lap is none and not 
 pub spec fn Forecast.timing(self, index: Int) -> (Pace, Lap)? {
   entry = try @watch.transfers.entry_list().get(index)
   rhythm = @watch.timing.rhythm(index)
-  own_lap = try (rhythm.lap() else @lap)
+  own_lap = try (rhythm.learned_lap() else @lap)
   lap = @watch.timing.given_lap else min(own_lap, @lap else own_lap)
-  pace = if rhythm.pace(@watch.timing.given_lap) is some(own) and not own.joins_passes(lap) {
-    own
-  } else {
-    try @pace
-  }
+  pace = if rhythm.pace() is some(own) and not own.joins_passes(lap) { own } else { try @pace }
 
   is_due = is_live(@watch, entry.key, rhythm, lap, @now) and fits(entry.key.total, pace, lap)
   if is_due and @watch.believes(entry.key) { (pace, lap) } else { none }
@@ -165,14 +196,17 @@ pub fn Forecast.outlook(self, index: Size) -> Outlook {
   if @watch.is_cut_short(edition, transfer) { return :unknown(:cut_short) }
 
   rhythm = @watch.timing.rhythm(index)
-  known_lap = shorter(lap_of(@watch, rhythm), @lap)
-  if doubt_about(@watch, edition, rhythm, @watch.timing.given_lap else known_lap, @now)
-      is some(doubt) {
-    return :unknown(doubt)
+  known_lap = shorter(rhythm.lap(), @lap)
+  if doubt_about(@watch, edition, rhythm, known_lap, @now) is some(doubt) { return :unknown(doubt) }
+
+  // Even a given lap has to wait for a repeat, of this edition or another.
+  has_repeated = rhythm.has_gone_round() or @lap is not none
+  if not has_repeated {
+    return :unknown(if @is_link_silent { :off_air } else { :learning })
   }
 
-  lap = known_lap else return :unknown(if @is_link_silent { :off_air } else { :learning })
-  heard_pace = rhythm.pace(@watch.timing.given_lap)
+  lap = known_lap else never
+  heard_pace = rhythm.pace()
   own_pace = if heard_pace?.joins_passes(lap) == true { none } else { heard_pace }
   pace = own_pace else @pace else return :unknown(:no_pace)
   timetable = Timetable.of(edition.total, pace, lap, rhythm.latest, @now)

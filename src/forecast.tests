@@ -258,7 +258,7 @@ test "however wild the log, a countdown is at most a lap" (
     transfer = watch.transfers.value_at(turn.index)
     :expected(timetable) = forecast.outlook(turn.index) else panic("it's in the loop")
     lap = given_lap
-      else shorter(watch.timing.rhythm(turn.index).lap(), forecast.lap)
+      else shorter(watch.timing.rhythm(turn.index).learned_lap(), forecast.lap)
       else panic("it has a lap")
     if timetable.until_complete(transfer.holes) is some(wait) { expect 0s <= wait <= lap + 2s }
   }
@@ -427,7 +427,7 @@ test "one pass starts no countdown, in whatever order its lines and their copies
   lines.sort_by(line => line.time + line.delay)
   watch = watch_after(lines, [none, Lap.of(1s), Lap.of(time)][rng.below(3)])
   expect Forecast.new(watch, start + time).lap is none
-  for index in 0..watch.transfers.size { expect watch.timing.rhythm(index).lap() is none }
+  for index in 0..watch.transfers.size { expect not watch.timing.rhythm(index).has_gone_round() }
 }
 
 test "a line that's later than all those which are kept to be timed again does no harm" {

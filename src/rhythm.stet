@@ -80,7 +80,8 @@ fn Stopwatch.measure(edit self, from: Moment, to: Moment, total: Piece, pace: Pa
 }
 
 pub type Rhythm {
-  total: Piece,
+  pub readonly total: Piece,
+  pub readonly given_lap: Lap?,
   // The turn at which the edition's first piece arrived.
   pub readonly first_turn: Size,
   // The ends of what has been heard of the current pass.
@@ -113,8 +114,8 @@ pub spec fn Rhythm.is_next(self, seen: Sighting) -> Bool {
   seen.piece != @previous.piece and seen.time - @latest.time >= wait
 }
 
-pub fn Rhythm.new(total: Piece, first: Sighting) -> Rhythm {
-  claim result.lap() is none
+pub fn Rhythm.new(total: Piece, first: Sighting, given_lap: Lap?) -> Rhythm {
+  claim result.total == total and result.given_lap == given_lap and not result.has_gone_round()
   claim result.latest == first and result.previous == first
   claim every piece: Piece {
     result.timed_at(piece) == if piece == first.piece { some(first.time) } else { none }
@@ -127,6 +128,7 @@ pub fn Rhythm.new(total: Piece, first: Sighting) -> Rhythm {
 
   Rhythm {
     total,
+    given_lap,
     first_turn: first.turn,
     earliest: first,
     latest: first,
@@ -138,13 +140,19 @@ pub fn Rhythm.new(total: Piece, first: Sighting) -> Rhythm {
 fn stretch_of(piece: Piece, total: Piece) -> Int { (piece - 1) / total.ceil_div(stretches) }
 
 // The lap that the log shows, or none until the edition has been seen to go round.
-pub fn Rhythm.lap(self) -> Lap? { @stopwatch.lap }
+pub fn Rhythm.learned_lap(self) -> Lap? { @stopwatch.lap }
 
-pub fn Rhythm.pace(self, given_lap: Lap?) -> Pace? { @pace_given(given_lap else @lap()) }
+pub fn Rhythm.has_gone_round(self) -> Bool { @learned_lap() is not none }
+
+// The lap that the edition goes by. A given one holds from the first piece, so having a lap doesn't
+// show that there has been a repeat.
+pub fn Rhythm.lap(self) -> Lap? { @given_lap else @learned_lap() }
+
+pub fn Rhythm.pace(self) -> Pace? { @pace_if_lap_is(@lap()) }
 
 // The current pass sets the pace once it has covered half as many pieces as the earlier one did, or
 // at once if that was really two.
-fn Rhythm.pace_given(self, lap: Lap?) -> Pace? {
+fn Rhythm.pace_if_lap_is(self, lap: Lap?) -> Pace? {
   pieces = Piece.of(@latest.piece - @earliest.piece) else return @earlier_pace
   if @earlier_pace is some(earlier)
       and pieces < earlier.pieces / 2
@@ -157,8 +165,9 @@ fn Rhythm.pace_given(self, lap: Lap?) -> Pace? {
 
 // Pieces come here in the order that they arrived, since late lines have been put in their places.
 // `has_repeats` says whether any of the edition's pieces has arrived twice.
-pub fn Rhythm.hear(edit self, seen: Sighting, has_repeats: Bool, given_lap: Lap?) {
-  claim if not has_repeats { @lap() == (old self).lap() }
+pub fn Rhythm.hear(edit self, seen: Sighting, has_repeats: Bool) {
+  claim @total == old @total and @given_lap == old @given_lap
+  claim if not has_repeats { @learned_lap() == (old self).learned_lap() }
   claim @previous == seen
     and (@latest == seen or (@latest == old @latest and not (old self).is_next(seen)))
 
@@ -169,8 +178,8 @@ pub fn Rhythm.hear(edit self, seen: Sighting, has_repeats: Bool, given_lap: Lap?
 
   // A lap is never made up. It's the time between two real sightings of one piece.
   spec last_time = (old self).timed_at(seen.piece)
-  claim @lap() == (old self).lap()
-    or (last_time is some(time) and @lap() is some(lap) and lap == seen.time - time)
+  claim @learned_lap() == (old self).learned_lap()
+    or (last_time is some(time) and @learned_lap() is some(lap) and lap == seen.time - time)
   claim every piece: Piece {
     if @timed_at(piece) is some(time) {
       (old self).timed_at(piece) == time or (piece == seen.piece and time == seen.time)
@@ -178,22 +187,22 @@ pub fn Rhythm.hear(edit self, seen: Sighting, has_repeats: Bool, given_lap: Lap?
   }
 
   // The sender can't have gone round in less time than this one edition takes.
-  claim if @lap() != (old self).lap() {
-    @lap() is some(lap)
-      and @pace_given(given_lap else (old self).lap()) is some(pace)
+  claim if @learned_lap() != (old self).learned_lap() {
+    @learned_lap() is some(lap)
+      and @pace_if_lap_is((old self).lap()) is some(pace)
       and fits(@total, pace, lap)
   }
 
   // A second piece gives the first pace, and then a timed piece's return gives the first lap.
-  claim if (old self).is_next(seen) and (old self).lap() is none {
-    if (old self).pace(given_lap) is none {
+  claim if (old self).is_next(seen) and not (old self).has_gone_round() {
+    if (old self).pace() is none {
       if seen.piece > old @latest.piece {
-        @pace(given_lap) is some(pace)
+        @pace() is some(pace)
           and pace.pieces == seen.piece - old @latest.piece
           and pace.time == seen.time - old @latest.time
       }
     } else if has_repeats and last_time is some(time) and Lap.of(seen.time - time) is some(gap) {
-      @pace_given(given_lap) is some(pace) and (@lap() is not none) == fits(@total, pace, gap)
+      @pace_if_lap_is(@given_lap) is some(pace) and @has_gone_round() == fits(@total, pace, gap)
     }
   }
 
@@ -202,13 +211,13 @@ pub fn Rhythm.hear(edit self, seen: Sighting, has_repeats: Bool, given_lap: Lap?
   @previous = seen
 
   if seen.time < @latest.time { return @hear_backdated(seen) }
-  if is_echo or @is_straggler(seen, given_lap) { return }
+  if is_echo or @is_straggler(seen) { return }
 
   silence = seen.time - @latest.time
-  if seen.piece > @latest.piece and not hides_lap(silence, given_lap else @lap()) {
+  if seen.piece > @latest.piece and not hides_lap(silence, @lap()) {
     @longest_silence = max(@longest_silence, silence)
   } else {
-    pace = @pace(given_lap) else @first_guess(seen)
+    pace = @pace() else @first_guess(seen)
     (@earlier_pace, @earliest, @longest_silence) = (pace, seen, 0s)
   }
 
@@ -219,7 +228,7 @@ pub fn Rhythm.hear(edit self, seen: Sighting, has_repeats: Bool, given_lap: Lap?
   if earlier.piece != seen.piece { return }
 
   // A lone piece may be a heartbeat, which is sent far more often than the loop goes round.
-  if has_repeats and @pace(given_lap) is some(pace) {
+  if has_repeats and @pace() is some(pace) {
     @stopwatch.measure(earlier.time, seen.time, @total, pace)
   }
 
@@ -229,7 +238,7 @@ pub fn Rhythm.hear(edit self, seen: Sighting, has_repeats: Bool, given_lap: Lap?
 // A short given lap can part every piece from the next, but no repeat is believed without a pace.
 // So until there's a better one, the step to `seen` serves, though it may join two passes.
 fn Rhythm.first_guess(self, seen: Sighting) -> Pace? {
-  if @lap() is not none { return none }
+  if @has_gone_round() { return none }
   pieces = try Piece.of(seen.piece - @latest.piece)
   silence = seen.time - @latest.time
   Pace { pieces, time: silence, longest_silence: silence }
@@ -249,14 +258,16 @@ fn Rhythm.hear_backdated(edit self, seen: Sighting) {
 
 // Whether this is a copy, or a piece that the link delivered out of turn, since the sender can't
 // have come round to it so soon. Unlike a late line, it's dated after the pieces that overtook it.
-fn Rhythm.is_straggler(self, seen: Sighting, given_lap: Lap?) -> Bool {
+fn Rhythm.is_straggler(self, seen: Sighting) -> Bool {
   if seen.piece > @latest.piece { return false }
   elapsed = seen.time - @latest.time
   if elapsed <= jitter { return true }
 
+  // Only a given lap rules the pace out here, and not a learned one.
+  pace = @pace() else return false
+  if pace.joins_passes(@given_lap) { return false }
+
   // The margin is wide because the pace may be a poor guess.
-  pace = @pace(given_lap) else return false
-  if pace.joins_passes(given_lap) { return false }
   way_round = pace.time_for(@total - (@latest.piece - seen.piece)) else return false
   elapsed < min(way_round / 4, max_lateness)
 }

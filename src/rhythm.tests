@@ -14,19 +14,19 @@ fn Listener.hear(edit self, time: Duration, piece: Piece) {
   seen = Sighting { piece, time: start + time, turn: @turns }
   if not @arrived.add(piece) { @has_repeats = true }
   if edit @rhythm is some(rhythm) {
-    rhythm.hear(seen, @has_repeats, @given_lap)
+    rhythm.hear(seen, @has_repeats)
   } else {
-    @rhythm = Rhythm.new(10, seen)
+    @rhythm = Rhythm.new(10, seen, @given_lap)
   }
 }
 
 // Hears these pieces of a pass that begins at `time`, and returns the lap that's then believed.
 fn Listener.pass(edit self, time: Duration, pieces: [Piece] = all) -> ignorable Duration? {
   for piece in pieces { @hear(time + 2s * (piece - 1), piece) }
-  @rhythm?.lap()
+  @rhythm?.learned_lap()
 }
 
-fn Listener.time_per_piece(self) -> Duration? { (try @rhythm?.pace(@given_lap)).time_for(1) }
+fn Listener.time_per_piece(self) -> Duration? { (try @rhythm?.pace()).time_for(1) }
 
 const all: [Piece] = [1, 2, 3, 4, 5, 6, 7, 8, 9, 10]
 
@@ -84,7 +84,7 @@ test "a piece that comes late doesn't begin a pass" {
   var listener = Listener {}
   listener.pass(0s, [1, 2, 4, 5])
   listener.hear(10s, each(3, 4))
-  expect listener.rhythm?.latest.piece == 5 and listener.rhythm?.lap() is none
+  expect listener.rhythm?.latest.piece == 5 and listener.rhythm?.learned_lap() is none
 }
 
 test "a piece that's dated up to 10 s back is set aside, and one from further back starts afresh" {
@@ -93,7 +93,7 @@ test "a piece that's dated up to 10 s back is set aside, and one from further ba
   listener.pass(60s, [1, 2])
   (back, latest) = each((1ms, 2), (10s, 2), (10s + 1ms, 5))
   listener.hear(62s - back, 5)
-  expect listener.rhythm?.latest.piece == latest and listener.rhythm?.lap() == 60s
+  expect listener.rhythm?.latest.piece == latest and listener.rhythm?.learned_lap() == 60s
 }
 
 test "one line with a wild time, or a clock that's put back, doesn't spoil the lap" {
@@ -108,16 +108,13 @@ test "one line with a wild time, or a clock that's put back, doesn't spoil the l
 }
 
 test "a long edition is timed in little memory" {
-  var rhythm = Rhythm.new(5000, Sighting { piece: 1, time: start, turn: 0 })
+  var rhythm = Rhythm.new(5000, Sighting { piece: 1, time: start, turn: 0 }, none)
   for slot in 1..5010 {
-    rhythm.hear(
-      Sighting { piece: slot % 5000 + 1, time: start + 1s * slot, turn: slot },
-      slot >= 5000,
-      none,
-    )
+    seen = Sighting { piece: slot % 5000 + 1, time: start + 1s * slot, turn: slot }
+    rhythm.hear(seen, slot >= 5000)
   }
 
-  expect rhythm.lap() == 5000s and rhythm.stopwatch.marks.size <= 1024
+  expect rhythm.learned_lap() == 5000s and rhythm.stopwatch.marks.size <= 1024
 }
 
 test "a long outage in the very first pass doesn't hide the passes after it" {

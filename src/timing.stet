@@ -19,7 +19,7 @@ type Track {
   claim if @draft is some(rhythm) { @suits(rhythm.value) }
 
 spec fn Track.suits(self, rhythm: Rhythm) -> Bool {
-  rhythm.latest.piece <= @total and (rhythm.lap() is none or @has_repeats)
+  rhythm.latest.piece <= @total and (@has_repeats or not rhythm.has_gone_round())
 }
 
 fn Track.rhythm(self) -> read Rhythm? {
@@ -30,9 +30,9 @@ fn Track.settle(edit self, seen: Sighting, given_lap: Lap?) {
   require seen.piece <= @total
 
   if edit @settled is some(rhythm) {
-    rhythm.hear(seen, @has_repeats, given_lap)
+    rhythm.hear(seen, @has_repeats)
   } else {
-    @settled = Rhythm.new(@total, seen)
+    @settled = Rhythm.new(@total, seen, given_lap)
   }
 }
 
@@ -41,9 +41,9 @@ fn Track.add_to_draft(edit self, seen: Sighting, given_lap: Lap?) {
 
   if @draft is none and @settled is some(rhythm) { @draft = Box.of(rhythm) }
   if edit @draft is some(draft) {
-    draft.value.hear(seen, @has_repeats, given_lap)
+    draft.value.hear(seen, @has_repeats)
   } else {
-    @draft = Box.of(Rhythm.new(@total, seen))
+    @draft = Box.of(Rhythm.new(@total, seen, given_lap))
   }
 }
 
@@ -61,7 +61,7 @@ pub type Timing {
 
 pub fn Timing.new(given_lap: Lap?) -> Timing { Timing { given_lap, recent: Recent.new() } }
 
-pub spec fn Timing.size(self) -> Int { @tracks.size }
+pub fn Timing.size(self) -> Size { @tracks.size }
 
 pub spec fn Timing.total_at(self, index: Int) -> Int? { @tracks.get(index)?.total }
 
