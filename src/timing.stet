@@ -22,29 +22,26 @@ spec fn Track.suits(self, rhythm: Rhythm) -> Bool {
   rhythm.latest.piece <= @total and (@has_repeats or not rhythm.has_gone_round())
 }
 
-fn Track.rhythm(self) -> read Rhythm? {
-  if @draft is some(draft) { draft.value } else { @settled }
+// The rhythm that has heard the most, which is the draft if there is one.
+fn Track.rhythm(self) -> edit Rhythm? {
+  if edit @draft is some(draft) { draft.value } else { @settled }
 }
 
-fn Track.settle(edit self, seen: Sighting, given_lap: Lap?) {
+// Returns true if this is the edition's first piece.
+fn Track.hear(edit self, seen: Sighting, is_settled: Bool, given_lap: Lap?) -> Bool {
   require seen.piece <= @total
+  proved require not is_settled or @draft is none
 
-  if edit @settled is some(rhythm) {
-    rhythm.hear(seen, @has_repeats)
-  } else {
-    @settled = Rhythm.new(@total, seen, given_lap)
+  if not is_settled and @draft is none and @settled is some(rhythm) { @draft = Box.of(rhythm) }
+  has_repeats = @has_repeats
+  if edit @rhythm() is some(rhythm) {
+    rhythm.hear(seen, has_repeats)
+    return false
   }
-}
 
-fn Track.add_to_draft(edit self, seen: Sighting, given_lap: Lap?) {
-  require seen.piece <= @total
-
-  if @draft is none and @settled is some(rhythm) { @draft = Box.of(rhythm) }
-  if edit @draft is some(draft) {
-    draft.value.hear(seen, @has_repeats)
-  } else {
-    @draft = Box.of(Rhythm.new(@total, seen, given_lap))
-  }
+  first = Rhythm.new(@total, seen, given_lap)
+  if is_settled { @settled = first } else { @draft = Box.of(first) }
+  true
 }
 
 // An edition is known here by its index, which counts them in the order that they were added.
@@ -94,13 +91,9 @@ pub fn Timing.update(edit self) -> List<Size> {
   settled = @recent.put_in_order()
   for at, line in @recent.lines {
     edit track = @tracks[line.index]
-    if track.rhythm() is none { newcomers.push(line.index) }
-    if at < settled {
-      track.settle(@recent.sighting_at(at), @given_lap)
-    } else {
-      if track.draft is none { @drafted.push(line.index) }
-      track.add_to_draft(@recent.sighting_at(at), @given_lap)
-    }
+    is_settled = at < settled
+    if not is_settled and track.draft is none { @drafted.push(line.index) }
+    if track.hear(@recent.sighting_at(at), is_settled, @given_lap) { newcomers.push(line.index) }
   }
 
   @recent.drop_first(settled)
