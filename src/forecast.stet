@@ -103,6 +103,12 @@ fn loop_setter(watch: Watch, now: Moment) -> Size? {
 
   var best: Size? = none, best_rank = (0, 0)
   for index in 0..watch.transfers.size {
+    invariant if best is some(chosen) {
+      is_looping(watch, chosen, now)
+    } else {
+      best_rank == (0, 0) and every earlier in 0..index { not is_looping(watch, earlier, now) }
+    }
+
     rhythm = watch.timing.rhythm(index)
     rank = (rhythm.total, -rhythm.first_turn)
     if rank <= best_rank or not rhythm.has_gone_round() { continue }
@@ -126,9 +132,16 @@ fn is_silent(timing: Timing, now: Moment) -> Bool {
 // longer, so no other will do for judging a silence.
 fn last_lap(timing: Timing) -> Lap? {
   require timing.is_up_to_date
+  claim if timing.given_lap is some(given) {
+    result == if timing.size() > 0 { some(given) } else { none }
+  }
 
   var last: Lap? = none, its_turn = -1
   for index in 0..timing.size() {
+    invariant if timing.given_lap is some(given) {
+      if index > 0 { last == given } else { last is none and its_turn < 0 }
+    }
+
     rhythm = timing.rhythm(index)
     if rhythm.previous.turn > its_turn and rhythm.lap() is some(lap) {
       (last, its_turn) = (lap, rhythm.previous.turn)

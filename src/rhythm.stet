@@ -93,6 +93,8 @@ pub type Rhythm {
   pub readonly previous: Sighting,
   earlier_pace: Pace? = none,
   stopwatch: Stopwatch,
+  // All that it has been told of, even what it then set aside.
+  pub readonly heard: ProofOnly<List<Sighting>>,
 }
   claim @earliest == @latest or (@earliest.piece < @latest.piece and @earliest.time <= @latest.time)
 
@@ -116,7 +118,7 @@ pub spec fn Rhythm.is_next(self, seen: Sighting) -> Bool {
 
 pub fn Rhythm.new(total: Piece, first: Sighting, given_lap: Lap?) -> Rhythm {
   claim result.total == total and result.given_lap == given_lap and not result.has_gone_round()
-  claim result.latest == first and result.previous == first
+  claim result.latest == first and result.previous == first and result.heard == [first]
   claim every piece: Piece {
     result.timed_at(piece) == if piece == first.piece { some(first.time) } else { none }
   }
@@ -134,6 +136,7 @@ pub fn Rhythm.new(total: Piece, first: Sighting, given_lap: Lap?) -> Rhythm {
     latest: first,
     previous: first,
     stopwatch,
+    heard: proof_only([first]),
   }
 }
 
@@ -167,13 +170,14 @@ fn Rhythm.pace_if_lap_is(self, lap: Lap?) -> Pace? {
 // `has_repeats` says whether any of the edition's pieces has arrived twice.
 pub fn Rhythm.hear(edit self, seen: Sighting, has_repeats: Bool) {
   claim @total == old @total and @given_lap == old @given_lap
+  claim @heard == old @heard + [seen]
   claim if not has_repeats { @learned_lap() == (old self).learned_lap() }
   claim @previous == seen
     and (@latest == seen or (@latest == old @latest and not (old self).is_next(seen)))
 
   // A line that's up to 10 s late neither moves the countdowns nor loses what has been timed.
   claim if 0s < old @latest.time - seen.time <= 10s {
-    identical(self, Rhythm { ..old self, previous: seen })
+    identical(self, Rhythm { ..old self, previous: seen, heard: @heard })
   }
 
   // A lap is never made up. It's the time between two real sightings of one piece.
@@ -209,6 +213,7 @@ pub fn Rhythm.hear(edit self, seen: Sighting, has_repeats: Bool) {
   // Some senders say each piece twice.
   is_echo = seen.piece == @previous.piece and seen.turn == @previous.turn + 1
   @previous = seen
+  @heard = proof_only(@heard + [seen])
 
   if seen.time < @latest.time { return @hear_backdated(seen) }
   if is_echo or @is_straggler(seen) { return }

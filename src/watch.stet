@@ -1,6 +1,7 @@
 // Which pieces the log has told of, edition by edition. When they came is left to `Timing`.
 import ./arrival { Arrival, Edition }
 import ./holes { Holes }
+import ./recent { Line }
 import ./rhythm { Lap, Rhythm }
 import ./timing { Timing }
 
@@ -21,9 +22,9 @@ pub type Watch {
   claim every edition, transfer in @transfers { transfer.holes.total == edition.total }
   claim every edition: Edition { @cut_forms.has(edition) == @has_longer_total(edition) }
   claim @timing.size() == @transfers.size
-  claim every index in 0..@transfers.size {
-    @timing.total_at(index) == @transfers.key_at(index).total
-      and @timing.has_repeats_at(index) == (@transfers.value_at(index).repeats > 0)
+  claim every index, entry in @transfers.entry_list() {
+    @timing.total_at(index) == entry.key.total
+      and @timing.has_repeats_at(index) == (entry.value.repeats > 0)
   }
 
 pub spec fn Watch.has_longer_total(self, edition: Edition) -> Bool {
@@ -61,6 +62,21 @@ pub spec fn Watch.progress(self, edition: Edition) -> Int {
 
 pub spec fn Watch.has_seen_repeat(self) -> Bool {
   any _, transfer in @transfers { transfer.repeats > 0 }
+}
+
+// Whether this line has been recorded, with its time.
+pub spec fn Watch.has_line(self, arrival: Arrival) -> Bool {
+  @transfers.position(arrival.edition) is some(index)
+    and @timing.was_added(Line { index, piece: arrival.piece, time: arrival.time })
+}
+
+// Whether this line has reached the rhythm of the edition that it names.
+pub spec fn Watch.has_timed(self, arrival: Arrival) -> Bool {
+  @timing.is_up_to_date
+    and @transfers.position(arrival.edition) is some(index)
+    and any seen in @timing.rhythm(index).heard {
+      seen.piece == arrival.piece and seen.time == arrival.time
+    }
 }
 
 // The piece has been added to its own edition, and nothing else was gained or lost.
@@ -104,12 +120,16 @@ pub fn Watch.record(edit self, arrival: Arrival) {
 
   claim @has_seen_repeat() == ((old self).has_seen_repeat() or not is_new)
 
+  claim every line: Arrival {
+    @has_line(line) == ((old self).has_line(line) or line == arrival)
+  }
+
   edition = arrival.edition
   if @transfers.position(edition) is some(index) {
     edit transfer = @transfers.value_at(index)
     is_repeat = not transfer.holes.fill(arrival.piece)
     if is_repeat { transfer.repeats += 1 }
-    @timing.add(index, arrival.piece, arrival.time, is_repeat)
+    @timing.add(Line { index, piece: arrival.piece, time: arrival.time }, is_repeat)
   } else {
     var holes = Holes.new(edition.total)
     _ = holes.fill(arrival.piece)
@@ -125,6 +145,11 @@ pub fn Watch.update_timing(edit self) {
   // It changes no piece, no count of repeats and no given lap.
   claim identical(@transfers, old @transfers) and @timing.given_lap == old @timing.given_lap
   claim @timing.is_up_to_date
+
+  // Every line that was ever recorded has reached its own edition's rhythm, and no other line has.
+  claim every line: Arrival {
+    @has_timed(line) == (old self).has_line(line) and @has_line(line) == (old self).has_line(line)
+  }
 
   for index in @timing.update() {
     edition = @transfers.key_at(index)
