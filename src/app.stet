@@ -4,21 +4,17 @@ import io
 import system
 import ./arrival { Arrival, Damage, Edition }
 import ./copies { Copies }
-import ./delivery { Delivery }
-import ./follower { Follower }
-import ./older { OlderLog }
+import ./delivery { BadList, Delivery }
+import ./log_set { LogSet }
+import ./open_log { LogId }
 import ./request
 import ./rhythm { Lap }
 import ./watch { Watch }
 
-// A long log is read a few chunks at a time, so that keys are answered meanwhile.
-const chunks_per_poll = 16
-
 pub type Reading = behind | up_to_date | stuck(io.Error)
 
-// The lines that were skipped, and what was wrong with the last of them. Logs are numbered from 0
-// in the order that they're read, so those that have had the live one's name come last.
-pub data Skipped { count: Size, log: Size, line_number: Size, damage: Damage }
+// The lines that were skipped, and what was wrong with the last of them.
+pub data Skipped { count: Size, log: LogId, line_number: Size, damage: Damage }
 
 pub table Refusal | message: Str {
   log_is_unread   | "the log hasn't been read to its end"
@@ -32,92 +28,67 @@ pub table Refusal | message: Str {
 type ListFile { path: Path, file: io.File, stat: system.Stat }
 
 pub type App {
-  pub readonly log: Path,
+  pub readonly logs: LogSet,
   pub readonly request_file: Path,
   pub readonly watch: Watch,
   // It's none unless a list was named.
-  pub readonly delivery: Delivery? = none,
+  pub readonly delivery: Delivery?,
   pub readonly reading: Reading = :behind,
   pub readonly skipped: Skipped? = none,
-  follower: Follower,
-  // As they were given, and as they're read: each file once, oldest first.
-  older_names: List<Path> = [],
-  older_logs: List<OlderLog> = [],
   // It's none if the live log is the only one.
-  copies: Copies? = none,
-  list_file: ListFile? = none,
+  copies: Copies?,
+  list_file: ListFile?,
 }
 
-pub fn App.new(log: Path, request_file: Path, given_lap: Lap? = none) -> App {
-  App { log, request_file, watch: Watch.new(given_lap), follower: Follower.new() }
-}
+pub data UnusableList { name: Text, reason: BadList }
 
-// Fails if one of the older logs can't be used.
-pub fn App.with_older_logs(
+// Fails if an older log or the list can't be used.
+pub fn App.new(
   log: Path,
-  take older_names: List<Path>,
   request_file: Path,
+  older: [Path] = [],
+  list: Path? = none,
   given_lap: Lap? = none,
 ) -> App {
-  var state = App.new(log, request_file, given_lap)
-  state.hold_live_log()
-  state.older_logs = older.open_all(older_names, log)
-  state.older_names = older_names
-  if not state.older_logs.is_empty() { state.copies = Copies.new() }
-  state
+  logs = LogSet.open(log, older)
+  copies: Copies? = if logs.has_older_logs() { Copies.new() } else { none }
+  list_file: ListFile? = if list is some(path) { ListFile.open(path) } else { none }
+  delivery: Delivery? = if list_file is some(file) { file.read() } else { none }
+  App { logs, request_file, watch: Watch.new(given_lap), delivery, copies, list_file }
 }
 
-// Fails if the list can't be used.
-pub fn App.read_list(edit self, path: Path) {
+fn ListFile.open(path: Path) -> ListFile {
   file = file_details.open_regular_file(path)
-  @delivery = delivery.parse(file.read_all())
-  @list_file = ListFile { path, stat: file.stat(), file }
+  ListFile { path, stat: file.stat(), file }
 }
 
-// The live log may be rotated while it waits for the older ones to be read. If it can't be opened,
-// that's reported when its turn comes.
-fn App.hold_live_log(edit self) {
-  @follower.open_if_new(@log) catch _ {}
+fn ListFile.read(self) -> Delivery {
+  delivery.parse(@file.read_all()) catch BadList(reason) {
+    fail UnusableList { name: @path.display(), reason }
+  }
 }
-
-// Returns none for the number of a log that has had the live one's name.
-pub fn App.older_log_name(self, log: Size) -> Text? { @older_logs.get(log)?.path.display() }
 
 // Why the live log is being waited for, if it is. One that has gone since it was opened doesn't
 // stop a save.
 pub fn App.log_trouble(self) -> io.Error? {
   if @reading is :stuck(e) { return e }
-  if @follower.is_log_away { io.error(@log, :missing) } else { none }
+  if @logs.is_live_log_away() { io.error(@logs.live_name, :missing) } else { none }
 }
 
 // Takes in some of what has been added to the logs.
 pub fn App.poll(edit self) {
-  @reading = (if @catch_up() { Reading.up_to_date } else { :behind }) catch e { :stuck(e) }
-  @watch.update_timing()
-  if @reading is not :up_to_date and not @older_logs.is_empty() { @hold_live_log() }
-}
-
-// Reads each log in turn, with the live one last, and returns true if it reached the end of that.
-fn App.catch_up(edit self) -> Bool {
-  var chunks = 0
-  for index, edit log in @older_logs {
-    while log.read_chunk((number, line) => {
-      _ = record_line(edit @watch, edit @skipped, edit @copies, index, number, line)
-    }) {
-      chunks += 1
-      if chunks == chunks_per_poll { return false }
-    }
-  }
-
-  for _ in chunks..chunks_per_poll {
-    has_more = @follower.read_chunk(@log, (log, number, line) => {
-      record_line(edit @watch, edit @skipped, edit @copies, @older_logs.size + log, number, line)
+  @reading = {
+    is_at_end = @logs.read_on((log, line_number, line) => {
+      record_line(edit @watch, edit @skipped, edit @copies, log, line_number, line)
     })
 
-    if not has_more { return true }
+    if is_at_end { Reading.up_to_date } else { :behind }
+  } catch e {
+    :stuck(e)
   }
 
-  false
+  @watch.update_timing()
+  if @reading is not :up_to_date and @logs.has_older_logs() { @logs.hold_live_log() }
 }
 
 // Returns true if the line is sound.
@@ -125,7 +96,7 @@ fn record_line(
   edit watch: Watch,
   edit skipped: Skipped?,
   edit copies: Copies?,
-  log: Size,
+  log: LogId,
   line_number: Size,
   line: [u8],
 ) -> Bool {
@@ -193,16 +164,13 @@ pub fn App.save_request(edit self, now: Moment) -> Text {
 // Fails if a save to `path` could change a log. Once that's been rotated, it's both the file that
 // was moved aside and the name that this left free.
 fn App.check_apart_from_log(self, path: Path) {
-  (target, log) = (io.stat(path), io.stat(@log))
+  (target, log) = (io.stat(path), io.stat(@logs.live_name))
   if target is some(file) {
-    if @follower.has_followed(file) or log?.is_same_file(file) == true { fail Refusal.is_the_log }
-    for older_log in @older_logs {
-      if older_log.is_reading(file) { fail Refusal.is_the_log }
-    }
+    if @logs.has_read(file) or log?.is_same_file(file) == true { fail Refusal.is_the_log }
   }
 
   // This compares paths that lead to nothing too, but it doesn't follow a link to nothing.
-  is_logs_name = io.is_within(path, @log) catch e {
+  is_logs_name = io.is_within(path, @logs.live_name) catch e {
     // It fails once the log's folder has gone. The two then differ, if this path's can be found.
     if log is not none or e.reason is not (:denied | :missing | :not_folder) { fail e }
     _ = io.is_within(path, path)
@@ -212,12 +180,12 @@ fn App.check_apart_from_log(self, path: Path) {
   if is_logs_name { fail Refusal.is_the_log }
 
   // An older log's folder may have gone since. Its file is still open, so it was checked above.
-  for name in @older_names {
+  for name in @logs.older_names {
     is_its_name = io.is_within(path, name) catch _ { false }
     if is_its_name { fail Refusal.is_the_log }
   }
 
-  if target is none and log is none and (is_link(path) or is_link(@log)) {
+  if target is none and log is none and (is_link(path) or is_link(@logs.live_name)) {
     fail Refusal.may_be_the_log
   }
 }

@@ -121,7 +121,7 @@ test "a save never replaces an older log, by any name or link, even if it's empt
   file_details.make_hard_link("log.1", "hard_link")
 
   names: [Path; 4] = ["log.1", "./log.1", "link", "hard_link"]
-  var state = App.with_older_logs("log", [names[each(0..4)]], names[each(0..4)])
+  var state = App.new("log", names[each(0..4)], older: [names[each(0..4)]])
   expect state.save_request(start) fails Refusal.is_the_log
   expect io.read_text("log.1") == held and io.read_text("hard_link") == held
 }
@@ -130,7 +130,7 @@ test "after another rotation, neither an older log nor its name is saved over" {
   append("log", log_of(["a v1 1/3"]))
   append("log.1", "")
   names: [Path; 2] = ["log.1", "log.2"]
-  var state = App.with_older_logs("log", ["log.1"], names[each(0..2)])
+  var state = App.new("log", names[each(0..2)], older: ["log.1"])
   io.rename("log.1", "log.2")
   if each(true, false) { append("log.1", "") }
   expect state.save_request(start) fails Refusal.is_the_log
@@ -140,7 +140,7 @@ test "a save through a link to nothing makes a new file, and keeps the link and 
   append("log", log_of(["a v1 1/3"]))
   append("log.1", log_of(["a v1 2/3"]))
   file_details.make_symlink("log.1", "request")
-  var state = App.with_older_logs("log", ["log.1"], "request")
+  var state = App.new("log", "request", older: ["log.1"])
   io.rename("log.1", "log.2")
   expect state.save_request(start) == "1 piece of 1 file"
   expect pieces_asked(io.read_text("request")) == ["a v1 3/3"]
@@ -150,7 +150,7 @@ test "a save through a link to nothing makes a new file, and keeps the link and 
 test "a request can be saved once an older log's name can't be reached" {
   append("log", log_of(["a v1 1/3"]))
   append("log.1", log_of(["a v1 2/3"]))
-  var state = App.with_older_logs("log", ["log.1"], "request")
+  var state = App.new("log", "request", older: ["log.1"])
   Fs.denied = ["log.1"]
   expect state.save_request(start) == "1 piece of 1 file"
 }
@@ -164,9 +164,7 @@ fn app_with_list(list: Path, request_file: Path) -> App {
   file_details.make_symlink("list", "link")
   file_details.make_hard_link("list", "hard_link")
 
-  var state = App.new("log", request_file)
-  state.read_list(list)
-  state
+  App.new("log", request_file, list: list)
 }
 
 test "a save never replaces the list, by any name or link" {

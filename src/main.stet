@@ -7,8 +7,7 @@ import screen_io { ScreenIo }
 import system
 import terminal
 import extra/term_ui as ui
-import ./app { App }
-import ./delivery { BadList }
+import ./app { App, UnusableList }
 import ./lap_length { LapLength }
 import ./older { NotALog }
 import ./view
@@ -59,22 +58,20 @@ fn main() -> u8 {
   options = cli.read<Options>("onewaywatch", reject_repeats: true) catch e { return cli.report(e) }
   request_file: Path = options.request?.path() else "resend-request.txt"
   older_names = options.older.map(file => file.path())
-  lap = options.lap?.lap
-  var state = App.with_older_logs(options.log.path(), older_names, request_file, lap) catch e {
+  list = options.list?.path()
+  var state = App.new(
+    options.log.path(),
+    request_file,
+    older_names,
+    list,
+    options.lap?.lap,
+  ) catch e {
     return match e {
       io.Error(failure) => io.report(1, "onewaywatch: {failure}")
       NotALog(file) =>
         io.report(1, "onewaywatch: {file.name}: it has no sound line. Is it compressed?")
-    }
-  }
-
-  if options.list?.path() is some(list) {
-    state.read_list(list) catch e {
-      return match e {
-        io.Error(failure) => io.report(1, "onewaywatch: {failure}")
-        BadList(reason) =>
-          io.report(1, "onewaywatch: {list.display()}: {system.unquoted_line(reason.text())}")
-      }
+      UnusableList(bad) =>
+        io.report(1, "onewaywatch: {bad.name}: {system.unquoted_line(bad.reason.text())}")
     }
   }
 

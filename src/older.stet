@@ -1,31 +1,30 @@
 // The rotated logs that the operator names after the live one.
 import file_details
 import io
-import system
 import ./arrival
-import ./follower { Place }
-
-// It stays open, since the next rotation renames it, and the receiver may not have left it yet.
-pub type OlderLog { pub readonly path: Path, file: io.File, place: Place, first_time: Moment? }
+import ./open_log { OpenLog }
 
 // A file that has something in it, but not one sound line.
 pub data NotALog { name: Text }
 
 // Returns each file once, oldest first, and leaves out the live log.
-pub fn open_all(paths: [Path], live: Path) -> List<OlderLog> {
-  var logs = List<OlderLog>(), identities = Set<(Int, Int)>()
-  for path in paths {
+pub fn open_all(paths: [Path], live: Path) -> List<OpenLog> {
+  var dated = List<(Moment, OpenLog)>(), identities = Set<(Int, Int)>()
+  for position, path in paths {
     if is_live(path, live) { continue }
-    file = file_details.open_regular_file(path)
-    stat = file.stat()
+    var log = OpenLog.new(:older(position), file_details.open_regular_file(path))
+    stat = log.file.stat()
     if identities.add((stat.device, stat.inode)) {
-      first_time = first_time_in(file)
-      logs.push(OlderLog { path, file, place: Place.new(), first_time })
+      // An empty log has no time, and could go anywhere.
+      first_time = first_time_in(edit log) else Moment.from_ms(0)
+      log.start_over()
+      dated.push((first_time, log))
     }
   }
 
-  // An empty log has no time, and could go anywhere.
-  logs.sort_by(log => log.first_time else Moment.from_ms(0))
+  dated.sort_by(((first_time, _)) => first_time)
+  var logs = List<OpenLog>()
+  for (_, log) in take dated { logs.push(log) }
   logs
 }
 
@@ -38,22 +37,23 @@ fn is_live(path: Path, live: Path) -> Bool {
 }
 
 // Returns the time on the first sound line, or none if there are only blank lines and comments.
-fn first_time_in(file: io.File) -> Moment? {
-  var place = Place.new(), first: Moment? = none, has_content = false
+fn first_time_in(edit log: OpenLog) -> Moment? {
+  var first: Moment? = none, has_content = false
   while first is none {
-    has_more = place.advance(file, (_, line) => {
+    has_more = log.read_chunk((_, _, line) => {
       if first is none {
         first = arrival.parse(line)?.time catch _ { none }
       }
 
       if not is_ignored(line) { has_content = true }
+      first is not none
     })
 
     if not has_more { break }
   }
 
-  if first is none and (has_content or not is_ignored(place.unfinished)) {
-    fail NotALog { name: file.name }
+  if first is none and (has_content or not is_ignored(log.unfinished_line())) {
+    fail NotALog { name: log.file.name }
   }
 
   first
@@ -62,10 +62,3 @@ fn first_time_in(file: io.File) -> Moment? {
 fn is_ignored(line: [u8]) -> Bool {
   (arrival.parse(line) is none) catch _ { false }
 }
-
-// Like `Follower.read_chunk`, but it keeps to its file, whatever that's called by now.
-pub fn OlderLog.read_chunk(edit self, handle: fn(Size, [u8])) -> Bool {
-  @place.advance(@file, handle)
-}
-
-pub fn OlderLog.is_reading(self, stat: system.Stat) -> Bool { stat.is_same_file(@file.stat()) }

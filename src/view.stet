@@ -80,7 +80,7 @@ fn draw(state: App, edit cursor: Cursor, now: Moment) {
   rows = in_order(state.watch, checklist)
   if rows.is_empty() {
     ui.panel("Files", height: :fill, () => {
-      ui.text("No pieces yet in {state.log.display()}.", style: look.muted)
+      ui.text("No pieces yet in {state.logs.live_name.display()}.", style: look.muted)
     })
   } else {
     ui.with_size((width, height) => {
@@ -326,7 +326,7 @@ fn log_troubles(state: App) {
 
   if state.skipped is some(skipped) {
     lines = skipped.count.with_noun("line", "lines")
-    of_log = if state.older_log_name(skipped.log) is some(name) { " of {name}" } else { "" }
+    of_log = if state.logs.older_name_of(skipped.log) is some(name) { " of {name}" } else { "" }
     text = "Skipped {lines}. Line {skipped.line_number}{of_log}: {skipped.damage.message}"
     ui.label(text, style: look.warning)
   }

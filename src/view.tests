@@ -17,12 +17,9 @@ fn Desk.new(
   list: Str? = none,
   lap: Lap? = none,
 ) -> Desk {
-  var state = App.with_older_logs("log", older, "request", lap)
-  if list is some(text) {
-    io.save("list", text)
-    state.read_list("list")
-  }
-
+  if list is some(text) { io.save("list", text) }
+  list_file: Path? = if list is none { none } else { "list" }
+  state = App.new("log", "request", older, list_file, lap)
   var desk = Desk { state, session: ui.Session.new(size, theme) }
   desk.state.poll()
   _ = desk.screen()
