@@ -7,6 +7,7 @@ import ./copies { Copies }
 import ./delivery { BadList, Delivery }
 import ./log_set { LogSet }
 import ./open_log { LogId }
+import ./places { is_same_place, may_meet_by_link }
 import ./request
 import ./rhythm { Lap }
 import ./watch { Watch }
@@ -164,30 +165,13 @@ pub fn App.save_request(edit self, now: Moment) -> Text {
 // Fails if a save to `path` could change a log. Once that's been rotated, it's both the file that
 // was moved aside and the name that this left free.
 fn App.check_apart_from_log(self, path: Path) {
-  (target, log) = (io.stat(path), io.stat(@logs.live_name))
-  if target is some(file) {
-    if @logs.has_read(file) or log?.is_same_file(file) == true { fail Refusal.is_the_log }
-  }
-
-  // This compares paths that lead to nothing too, but it doesn't follow a link to nothing.
-  is_logs_name = io.is_within(path, @logs.live_name) catch e {
-    // It fails once the log's folder has gone. The two then differ, if this path's can be found.
-    if log is not none or e.reason is not (:denied | :missing | :not_folder) { fail e }
-    _ = io.is_within(path, path)
-    false
-  }
-
-  if is_logs_name { fail Refusal.is_the_log }
-
-  // An older log's folder may have gone since. Its file is still open, so it was checked above.
+  if io.stat(path) is some(file) and @logs.has_read(file) { fail Refusal.is_the_log }
+  if is_same_place(path, @logs.live_name, :saves_over_live_log) { fail Refusal.is_the_log }
   for name in @logs.older_names {
-    is_its_name = io.is_within(path, name) catch _ { false }
-    if is_its_name { fail Refusal.is_the_log }
+    if is_same_place(path, name, :saves_over_older_log) { fail Refusal.is_the_log }
   }
 
-  if target is none and log is none and (is_link(path) or is_link(@logs.live_name)) {
-    fail Refusal.may_be_the_log
-  }
+  if may_meet_by_link(path, @logs.live_name) { fail Refusal.may_be_the_log }
 }
 
 // Fails if a save to `path` could replace the list. That's both the file that was read and its
@@ -195,10 +179,7 @@ fn App.check_apart_from_log(self, path: Path) {
 fn App.check_apart_from_list(self, path: Path) {
   list = @list_file else return
   if io.stat(path)?.is_same_file(list.stat) == true { fail Refusal.is_the_list }
-
-  // The list's folder may have gone since, which mustn't stop a save.
-  is_named = (io.is_same_file(path, list.path) or io.is_within(path, list.path)) catch _ { false }
-  if is_named { fail Refusal.is_the_list }
+  if is_same_place(path, list.path, :saves_over_list) { fail Refusal.is_the_list }
 }
 
 // Fails unless `path` leads to nothing, to an empty file or to an earlier request.
@@ -209,8 +190,4 @@ fn check_replaceable(path: Path) {
   var start = List<u8>()
   is_empty = not io.open(path).read_more(0, edit start)
   if not (is_empty or start.starts_with(request.heading)) { fail Refusal.not_a_request }
-}
-
-fn is_link(path: Path) -> Bool {
-  file_details.metadata(path, follow: false) is some(found) and found.kind is :link
 }

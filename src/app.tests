@@ -144,7 +144,8 @@ test "a save through a link to nothing makes a new file, and keeps the link and 
   io.rename("log.1", "log.2")
   expect state.save_request(start) == "1 piece of 1 file"
   expect pieces_asked(io.read_text("request")) == ["a v1 3/3"]
-  expect is_link("request") and io.read_text("log.2") == log_of(["a v1 2/3"])
+  expect file_details.metadata("request", follow: false)?.kind == :link
+  expect io.read_text("log.2") == log_of(["a v1 2/3"])
 }
 
 test "a request can be saved once an older log's name can't be reached" {

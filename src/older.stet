@@ -1,8 +1,8 @@
 // The rotated logs that the operator names after the live one.
 import file_details
-import io
 import ./arrival
 import ./open_log { OpenLog }
+import ./places { is_same_place }
 
 // A file that has something in it, but not one sound line.
 pub data NotALog { name: Text }
@@ -11,7 +11,7 @@ pub data NotALog { name: Text }
 pub fn open_all(paths: [Path], live: Path) -> List<OpenLog> {
   var dated = List<(Moment, OpenLog)>(), identities = Set<(Int, Int)>()
   for position, path in paths {
-    if is_live(path, live) { continue }
+    if is_same_place(path, live, :names_live_log_again) { continue }
     var log = OpenLog.new(:older(position), file_details.open_regular_file(path))
     stat = log.file.stat()
     if identities.add((stat.device, stat.inode)) {
@@ -26,14 +26,6 @@ pub fn open_all(paths: [Path], live: Path) -> List<OpenLog> {
   var logs = List<OpenLog>()
   for (_, log) in take dated { logs.push(log) }
   logs
-}
-
-// The live log may be missing, and then only the names can be compared. If it can't even be looked
-// at, the screen will say so.
-fn is_live(path: Path, live: Path) -> Bool {
-  (io.is_same_file(path, live) or (io.is_within(path, live) and io.is_within(live, path))) catch _ {
-    false
-  }
 }
 
 // Returns the time on the first sound line, or none if there are only blank lines and comments.
