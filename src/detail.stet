@@ -2,19 +2,19 @@
 import extra/term_ui as ui
 import extra/tui { Frame }
 import ./arrival { Piece }
-import ./forecast { Doubt, Forecast, Outlook }
+import ./forecast { Forecast }
 import ./hole_map { Grid }
 import ./holes { Hole, Holes }
 import ./look
-import ./rows { Listing, Row }
+import ./row_text
+import ./rows { Row }
 import ./timetable { Timetable }
 
 // The chosen hole is the first from `place` on, so the choice moves along as holes are filled.
 pub fn show(forecast: Forecast, row: Row, edit place: Piece?) {
   edition = row.edition
-  unheard = Holes.new(edition.total)
-  holes = forecast.watch.transfers.get(edition)?.holes else unheard
-  repeats = forecast.watch.transfers.get(edition)?.repeats else 0
+  lookup = forecast.watch.look_up(edition)
+  holes = lookup.transfer().holes
   outlook = forecast.outlook_of(edition)
   timetable: Timetable? = if outlook is :expected(known) { known } else { none }
 
@@ -25,7 +25,9 @@ pub fn show(forecast: Forecast, row: Row, edit place: Piece?) {
   ui.row(height: :fill, () => {
     ui.panel("{edition.file}, edition {edition.tag}", width: :fill, () => {
       ui.canvas((edit frame) => draw_map(edit frame, holes, chosen, timetable))
-      caption(holes, repeats, outlook, row.listing)
+      for line in row_text.caption(lookup.transfer(), outlook, row.listing) {
+        ui.label(line.text, style: line.style)
+      }
     })
 
     // There's room for the longest range, so that the map keeps its shape as the list changes.
@@ -72,39 +74,6 @@ fn draw_map(edit frame: Frame, holes: Holes, chosen: Hole?, timetable: Timetable
   head = if timetable is some(known) and known.is_on_air() { some(known.passed()) } else { none }
   grid.draw(edit frame, holes, chosen, head)
   frame.put_row(0, rows, hole_map.legend(grid.pieces_per_cell))
-}
-
-fn caption(holes: Holes, repeats: Size, outlook: Outlook, listing: Listing) {
-  // A line that was cut short could seem to give every piece.
-  is_cut_short = outlook is :unknown(:cut_short)
-  if not is_cut_short { ui.label(tally(holes, repeats)) }
-
-  match listing {
-    :not_listed => ui.label("No countdown and no request: it isn't on the list.", style: look.muted)
-    :listed if is_cut_short => ui.label("Requested whole: its only line seems to be cut short.")
-    :no_list if is_cut_short => ui.label(Doubt.cut_short.explanation)
-    else => if outlook is :unknown(doubt) and not holes.is_complete() {
-      ui.label(doubt.explanation, style: look.muted)
-    }
-  }
-}
-
-fn tally(holes: Holes, repeats: Size) -> Text {
-  claim result.starts_with(
-    if holes.is_complete() {
-      "Every piece is here"
-    } else {
-      decimal_with_commas(holes.missing) + " missing"
-    }
-  )
-
-  state = if holes.is_complete() {
-    "Every piece is here"
-  } else {
-    "{holes.missing.with_commas()} missing in {holes.count().with_noun("hole", "holes")}"
-  }
-
-  "{state}, {repeats.with_noun("repeat", "repeats")} ignored"
 }
 
 fn hole_list(holes: Holes, top: Hole, rows: Size, chosen: Hole?, timetable: Timetable?) {

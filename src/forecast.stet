@@ -12,17 +12,16 @@ const laps_to_wait = 3
 const max_clock_lead = 2s
 
 // Why there's no countdown.
-pub table Doubt | label: Str    | explanation: Str {
-  learning      | "learning"    | "No countdown until the loop has been seen to repeat."
-  too_long      | "learning"    | "No countdown: it takes too long to fit in the loop."
-  no_pace       | "learning"    | "No countdown until more of it has been heard."
-  replaced      | "replaced"    | "No countdown: a newer edition has taken its place."
-  off_air       | "off air"     | "No countdown: it hasn't been heard for three laps."
-  future_dated  | "check clock" | "No countdown: the log is dated in the future."
-  cut_short     | "cut short"   | "Not requested: its only line seems to be cut short."
-  not_heard     | "not heard"   | "No countdown: none of its pieces has arrived."
-  other_total   | "check total" | "No countdown: the log gives it another total."
-}
+pub type Doubt =
+  | no_repeat  // the loop hasn't been seen to go round
+  | too_long   // the edition doesn't fit in the lap
+  | no_pace
+  | replaced
+  | off_air
+  | future_dated
+  | cut_short
+  | not_heard
+  | other_total  // it hasn't been heard, but its file and tag have
 
 pub type Outlook = expected(Timetable) | unknown(Doubt)
 
@@ -189,7 +188,7 @@ pub fn Forecast.outlook(self, index: Size) -> Outlook {
   claim if result is :expected(_) { @watch.has_seen_repeat() }
 
   // The operator is told to wait for a repeat only while the loop's line says so too.
-  claim if result is :unknown(:learning) { @is_waiting_for_repeat() }
+  claim if result is :unknown(:no_repeat) { @is_waiting_for_repeat() }
 
   // However long the log's laps seem, no piece is said to be more than one given lap away.
   claim if result is :expected(timetable) and @watch.timing.given_lap is some(given) {
@@ -215,7 +214,7 @@ pub fn Forecast.outlook(self, index: Size) -> Outlook {
   // Even a given lap has to wait for a repeat, of this edition or another.
   has_repeated = rhythm.has_gone_round() or @lap is not none
   if not has_repeated {
-    return :unknown(if @is_link_silent { :off_air } else { :learning })
+    return :unknown(if @is_link_silent { :off_air } else { :no_repeat })
   }
 
   lap = known_lap else never

@@ -51,7 +51,7 @@ fn link_after(laps: Int, given_lap: Lap? = none) -> Link {
 
 test "one file's repeat starts the countdown for them all" {
   var link = link_after(1)
-  expect link.report() == "learning learning learning"
+  expect link.report() == "no_repeat no_repeat no_repeat"
   link.send("a v1", 10)
   expect link.report() == "done 4s 17s"
 }
@@ -266,7 +266,7 @@ test "however wild the log, a countdown is at most a lap" (
 
 test "a given lap waits for a repeat, and then starts every countdown" {
   var link = link_after(1, 30s)
-  expect link.report() == "learning learning learning"
+  expect link.report() == "no_repeat no_repeat no_repeat"
   link.send("a v1", 10)
   expect link.report() == "done 4s 17s"
 }
@@ -275,7 +275,7 @@ test "three given laps of silence put an edition off air and then the link, repe
   laps = each(1, 2)
   var link = link_after(laps, 100s)
   link.time += 300s
-  expect link.report() == "off_air off_air {if laps == 1 { "learning" } else { "{97s}" }}"
+  expect link.report() == "off_air off_air {if laps == 1 { "no_repeat" } else { "{97s}" }}"
   expect not Forecast.new(link.watch, start + link.time).is_link_silent
 
   link.time += 1ms

@@ -8,8 +8,8 @@ import ./checklist { Checklist }
 import ./detail
 import ./forecast { Forecast }
 import ./hole_map
-import ./holes { Holes }
 import ./look
+import ./row_text { completion_text, next_hole_text, pieces_text }
 import ./rows { Row, in_order }
 import ./watch { Watch }
 
@@ -135,16 +135,7 @@ fn complete_count_text(watch: Watch) -> Text {
   spec whole = watch.transfers.entry_list().count(entry => watch.is_complete(entry.key))
   claim result == decimal(whole) + " of " + decimal(watch.transfers.size) + " complete"
 
-  prove every entry in watch.transfers.entry_list() {
-    (entry.value.holes.is_complete() and not watch.is_cut_short(entry.key, entry.value))
-      == watch.is_complete(entry.key)
-  }
-
-  complete = watch.transfers.count((edition, transfer) => {
-    transfer.holes.is_complete() and not watch.is_cut_short(edition, transfer)
-  })
-
-  "{complete} of {watch.transfers.size} complete"
+  "{watch.complete_count()} of {watch.transfers.size} complete"
 }
 
 fn listed_count_text(checklist: Checklist) -> Text {
@@ -257,65 +248,9 @@ fn file_cell(forecast: Forecast, row: Row, column: Column, is_selected: Bool) {
 }
 
 fn small_map(watch: Watch, edition: Edition) {
-  unheard = Holes.new(edition.total)
-  holes = watch.transfers.get(edition)?.holes else unheard
+  lookup = watch.look_up(edition)
+  holes = lookup.transfer().holes
   ui.canvas(height: :fixed(1), (edit frame) => hole_map.draw_strip(edit frame, holes))
-}
-
-fn pieces_text(watch: Watch, edition: Edition) -> Text {
-  claim result == signed_decimal(watch.progress(edition)) + "/" + decimal(edition.total)
-
-  missing = watch.transfers.get(edition)?.holes.missing else edition.total
-  "{edition.total - missing}/{edition.total}"
-}
-
-fn next_hole_text(forecast: Forecast, row: Row) -> Text {
-  // It counts down to the missing piece that comes soonest.
-  claim if row.listing is not :not_listed
-      and forecast.outlook_of(row.edition) is :expected(timetable)
-      and not forecast.watch.transfers[row.edition].holes.is_complete() {
-    any wait: Duration {
-      timetable.is_shortest_wait(forecast.watch.transfers[row.edition].holes, wait)
-        and result == look.countdown(wait)
-    }
-  } else {
-    result == ""
-  }
-
-  if row.listing is :not_listed { return "" }
-  :expected(timetable) = forecast.outlook_of(row.edition) else return ""
-  hole = timetable.next_hole(forecast.watch.transfers[row.edition].holes) else return ""
-  look.countdown(timetable.until_hole(hole))
-}
-
-fn completion_text(forecast: Forecast, row: Row) -> (Text, Style) {
-  spec is_wanted = row.listing is not :not_listed
-  spec is_whole = forecast.watch.is_complete(row.edition)
-  claim (result.0 == "✓ complete") == (is_wanted and is_whole)
-  claim is_wanted or result.0 == "not listed"
-
-  // It counts down to the missing piece that comes last.
-  claim if is_wanted and forecast.outlook_of(row.edition) is :expected(timetable) and not is_whole {
-    any wait: Duration {
-      timetable.is_longest_wait(forecast.watch.transfers[row.edition].holes, wait)
-        and result.0 == look.countdown(wait)
-    }
-  }
-
-  if row.listing is :not_listed { return ("not listed", look.muted) }
-  if forecast.watch.has_completed(row.edition) { return ("✓ complete", look.good) }
-
-  match forecast.outlook_of(row.edition) {
-    :unknown(doubt) => (
-      doubt.label,
-      if doubt is :learning | :too_long | :no_pace { look.muted } else { look.warning },
-    )
-    :expected(timetable) => {
-      holes = forecast.watch.transfers[row.edition].holes
-      wait = timetable.until_complete(holes) else panic("an unfinished edition has a hole")
-      (look.countdown(wait), look.strong)
-    }
-  }
 }
 
 fn log_troubles(state: App) {

@@ -1,5 +1,5 @@
 // Which pieces the log has told of, edition by edition. When they came is left to `Timing`.
-import ./arrival { Arrival, Edition }
+import ./arrival { Arrival, Edition, Piece }
 import ./holes { Holes }
 import ./recent { Line }
 import ./rhythm { Lap, Rhythm }
@@ -7,6 +7,9 @@ import ./timing { Timing }
 
 // `repeats` counts the arrivals of pieces that were already here.
 pub type Transfer { pub readonly holes: Holes, pub readonly repeats: Size = 0 }
+
+// An edition of which nothing has arrived.
+pub fn Transfer.new(total: Piece) -> Transfer { Transfer { holes: Holes.new(total) } }
 
 pub type Watch {
   // In the order that they were first heard. The timing knows each by its position here.
@@ -131,9 +134,9 @@ pub fn Watch.record(edit self, arrival: Arrival) {
     if is_repeat { transfer.repeats += 1 }
     @timing.add(Line { index, piece: arrival.piece, time: arrival.time }, is_repeat)
   } else {
-    var holes = Holes.new(edition.total)
-    _ = holes.fill(arrival.piece)
-    @transfers[edition] = Transfer { holes }
+    var transfer = Transfer.new(edition.total)
+    _ = transfer.holes.fill(arrival.piece)
+    @transfers[edition] = transfer
     @cut_forms.extend(edition.cut_forms())
     @tags.put((edition.file, edition.tag))
     @timing.add_first(edition.total, arrival.piece, arrival.time)
@@ -175,6 +178,35 @@ pub fn Watch.is_complete_at(self, index: Size) -> Bool {
 
   transfer = @transfers.value_at(index)
   transfer.holes.is_complete() and not @is_cut_short(@transfers.key_at(index), transfer)
+}
+
+pub fn Watch.complete_count(self) -> Size {
+  claim result == @transfers.entry_list().count(entry => @is_complete(entry.key))
+
+  var count = 0
+  for index in 0..@transfers.size {
+    invariant count == @transfers.entry_list()[..index].count(entry => @is_complete(entry.key))
+
+    if @is_complete_at(index) { count += 1 }
+  }
+
+  count
+}
+
+// What has arrived of an edition. A listed one may not have been heard, and then it lacks every
+// piece.
+pub type Lookup = heard(read Transfer) | unheard(Transfer)
+
+pub fn Watch.look_up(self, edition: Edition) -> Lookup {
+  if @transfers.get(edition) is some(transfer) { return :heard(transfer) }
+  :unheard(Transfer.new(edition.total))
+}
+
+pub fn Lookup.transfer(self) -> read Transfer {
+  match self {
+    :heard(transfer) => transfer
+    :unheard(transfer) => transfer
+  }
 }
 
 pub fn Watch.has_heard_tag(self, file: Str, tag: Str) -> Bool { @tags.has((file, tag)) }
