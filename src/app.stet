@@ -40,6 +40,8 @@ pub type App {
   copies: Copies?,
   list_file: ListFile?,
 }
+  // So the screen never shows a line that hasn't been timed.
+  claim @watch.timing.is_up_to_date
 
 pub data UnusableList { name: Text, reason: BadList }
 
@@ -106,6 +108,12 @@ fn record_line(
   // A sound line adds its own piece, and any other line changes nothing in the watch.
   claim every heard: Arrival {
     if arrival.spells(line, heard) { watch.has_gained(old watch, heard) }
+  }
+
+  // It's kept to be timed too, unless it may be a copy's line for a piece that's already here.
+  claim every heard: Arrival {
+    may_be_copy = old copies is not none and (old watch).has_piece(heard.edition, heard.piece)
+    if arrival.spells(line, heard) and not may_be_copy { watch.has_line(heard) }
   }
 
   claim result or identical(watch, old watch)
