@@ -17,6 +17,8 @@ pub type Watch {
   pub readonly timing: Timing,
   // For each file, the turn at which its newest edition was first heard.
   debuts: Map<Text, Size> = Map(),
+  // No debut is later than this. An edition that has been heard since needn't be looked up there.
+  last_debut: Size = 0,
   // What the lines of these editions would seem to name, if they were cut short.
   cut_forms: Set<Edition> = Set(),
   // Each file and tag that has been heard, whatever the total.
@@ -24,6 +26,7 @@ pub type Watch {
 }
   claim every edition, transfer in @transfers { transfer.holes.total == edition.total }
   claim every edition: Edition { @cut_forms.has(edition) == @has_longer_total(edition) }
+  claim every _, debut in @debuts { debut <= @last_debut }
   claim @timing.size() == @transfers.size
   claim every index, entry in @transfers.entry_list() {
     @timing.total_at(index) == entry.key.total
@@ -156,7 +159,9 @@ pub fn Watch.update_timing(edit self) {
 
   for index in @timing.update() {
     edition = @transfers.key_at(index)
-    if not @cut_forms.has(edition) { @debuts[edition.file] = @timing.rhythm(index).first_turn }
+    if @cut_forms.has(edition) { continue }
+    debut = @timing.rhythm(index).first_turn
+    (@debuts[edition.file], @last_debut) = (debut, max(@last_debut, debut))
   }
 }
 
@@ -213,7 +218,10 @@ pub fn Watch.has_heard_tag(self, file: Str, tag: Str) -> Bool { @tags.has((file,
 
 // Whether a new edition of this file has appeared since this one was last heard.
 pub fn Watch.is_replaced(self, edition: Edition, rhythm: Rhythm) -> Bool {
-  @debuts.get(edition.file) is some(debut) and debut > rhythm.previous.turn
+  claim result == (@debuts.get(edition.file) is some(debut) and debut > rhythm.previous.turn)
+
+  turn = rhythm.previous.turn
+  @last_debut > turn and @debuts.get(edition.file) is some(debut) and debut > turn
 }
 
 pub proof fn complete_means_every_piece(watch: Watch, edition: Edition) {
