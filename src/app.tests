@@ -1,11 +1,9 @@
 import file_details
 import random
 import system { FakeDisk }
-import ./logs { log_of, pieces_asked, start }
+import ./logs { append, log_of, pieces_asked, start }
 
 with Fs, Disk, FileInfo, FileControl = FakeDisk.new()
-
-fn append(path: Path, bytes: [u8]) { io.open_to_write(path).add(bytes) }
 
 // Returns a program that has read a piece from logs/now, which has then been moved to logs/old.
 fn app_after_move(log: Path, request_file: Path) -> App {

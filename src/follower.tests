@@ -1,8 +1,7 @@
 import system { FakeDisk, OpenFile }
+import ./logs { append }
 
 with Fs, Disk, FileInfo, FileControl = FakeDisk.new()
-
-fn append(path: Path, text: Str) { io.open_to_write(path).add(text) }
 
 // Here any line but a comment passes for sound.
 fn note(edit lines: List<Text>, line: [u8], text: Str) -> Bool {

@@ -1,4 +1,5 @@
 // Helpers that build logs and read requests, for the other tests.
+import io
 import ./arrival
 import ./watch { Watch }
 
@@ -21,6 +22,14 @@ pub fn hear(edit watch: Watch, time: Duration, piece: Str) {
 pub fn log_of(pieces: [Str], first_second: Int = 0) -> Text {
   List.filled_by(pieces.size, i => "{start + 1s * (first_second + i)} {pieces[i]}\n").join("")
 }
+
+// Each line is a piece of an edition of four, and how many seconds ago it came.
+pub fn aged_log(lines: [(Str, Int)]) -> Text {
+  lines.map(((piece, age)) => log_of(["{piece}/4"], -age)).join("")
+}
+
+// Adds just these bytes to a file, even if they don't end a line.
+pub fn append(path: Path, bytes: [u8]) { io.open_to_write(path).add(bytes) }
 
 // Reads a request as the sender would, and returns each piece that it would send.
 pub fn pieces_asked(request: Str) -> List<Text> {

@@ -3,7 +3,7 @@ import file_details
 import io
 import random
 import system { FakeDisk }
-import ./logs { log_of, pieces_asked, start }
+import ./logs { aged_log, append, log_of, pieces_asked, start }
 import ./rhythm { Lap }
 
 with Fs, Disk, FileInfo, FileControl = FakeDisk.new()
@@ -47,16 +47,14 @@ fn Desk.press(edit self, keys: Str) -> Text {
   @screen()
 }
 
-fn append(text: Str) { io.open_to_write("log").add(text) }
-
 test "the list shows each edition's progress, and follows the log" {
-  append(log_of(["a.tar v1 1/2", "a.tar v2 2/2", "a.tar v1 1/2"]))
+  append("log", log_of(["a.tar v1 1/2", "a.tar v2 2/2", "a.tar v1 1/2"]))
   var desk = Desk.new()
   expect desk.screen().contains("0 of 2 complete")
   expect desk.screen().contains("a.tar v1 1/2")
   expect desk.screen().contains("a.tar v2 1/2")
 
-  append(log_of(["a.tar v2 1/2"], 3))
+  append("log", log_of(["a.tar v2 1/2"], 3))
   desk.wait(1s)
   expect desk.screen().contains("1 of 2 complete")
   expect desk.screen().contains("a.tar v2 2/2")
@@ -66,30 +64,30 @@ test "it waits for a log that isn't there yet" {
   var desk = Desk.new()
   expect desk.screen().contains("Waiting for the log: log: no such file or folder")
 
-  append("")
+  append("log", "")
   desk.wait(1s)
   expect desk.screen().contains("No pieces yet in log.")
   expect not desk.screen().contains("Waiting")
 }
 
 test "damaged lines are reported, and aren't pieces" {
-  append("oops\n" + log_of(["a v1 1/2", "a v1 3/2"]))
+  append("log", "oops\n" + log_of(["a v1 1/2", "a v1 3/2"]))
   var desk = Desk.new()
   expect desk.screen().contains("Skipped 2 lines. Line 3: expected PIECE/TOTAL")
   expect desk.screen().contains("a v1 1/2")
 }
 
 test "s saves a request that takes in the log's very last line" {
-  append(log_of(["a v1 1/5"]))
+  append("log", log_of(["a v1 1/5"]))
   var desk = Desk.new()
-  append(log_of(["a v1 4/5"], 1))
+  append("log", log_of(["a v1 4/5"], 1))
   expect desk.press("s").contains("Saved a request for 3 pieces of 1 file in request")
   expect io.read_text("request").contains("\na v1 2-3,5/5\n")
   expect not desk.press("\x1b").contains("Saved")
 }
 
 test "a save that fails says so, and keeps the earlier request" {
-  append(log_of(["a v1 1/5"]))
+  append("log", log_of(["a v1 1/5"]))
   earlier = "# resend request, earlier"
   io.save("request", earlier)
   var desk = Desk.new()
@@ -99,7 +97,7 @@ test "a save that fails says so, and keeps the earlier request" {
 }
 
 test "a save leaves a rotated log or a note as it is, and says why" {
-  append(log_of(["a v1 1/5"]))
+  append("log", log_of(["a v1 1/5"]))
   held = each(log_of(["a v1 2/5"], -1), "hello")
   io.save("request", held)
   var desk = Desk.new()
@@ -109,13 +107,13 @@ test "a save leaves a rotated log or a note as it is, and says why" {
 }
 
 test "a save replaces an empty file, and the next one replaces that request" {
-  append(log_of(["a v1 1/3"]))
+  append("log", log_of(["a v1 1/3"]))
   io.save("request", "")
   var desk = Desk.new()
   _ = desk.press("s")
   expect pieces_asked(io.read_text("request")) == ["a v1 2/3", "a v1 3/3"]
 
-  append(log_of(["a v1 2/3"], 1))
+  append("log", log_of(["a v1 2/3"], 1))
   _ = desk.press("s")
   expect pieces_asked(io.read_text("request")) == ["a v1 3/3"]
 }
@@ -127,7 +125,7 @@ test "no request is saved from a log that can't be read" {
 }
 
 test "no request is saved from the first part of a long log" {
-  append("#{"-".repeat(999)}\n".repeat(9000) + log_of(["a v1 1/2"]))
+  append("log", "#{"-".repeat(999)}\n".repeat(9000) + log_of(["a v1 1/2"]))
   var desk = Desk.new()
   expect desk.press("s").contains("Not saved: the log hasn't been read to its end")
   expect desk.screen().contains("Reading the log") and not io.exists("request")
@@ -140,7 +138,7 @@ test "no request is saved from the first part of a long log" {
 fn Desk.receive(edit self, pieces: [Str]) {
   for piece in pieces {
     @wait(1s)
-    if not piece.is_empty() { append("{@now} {piece}\n") }
+    if not piece.is_empty() { append("log", "{@now} {piece}\n") }
     _ = @screen()
   }
 }
@@ -190,8 +188,8 @@ test "a silent link is shown, and its countdowns stop" {
 }
 
 test "a silent link is shown even if the loop was once much longer" {
-  append(log_of(["old v1 1/2", "old v1 2/2"], -7200) + log_of(["old v1 1/2"], -60))
-  append(log_of(["old v2 1/1"], -1))
+  append("log", log_of(["old v1 1/2", "old v1 2/2"], -7200) + log_of(["old v1 1/2"], -60))
+  append("log", log_of(["old v2 1/1"], -1))
   var desk = desk_after_repeat()
   desk.wait(1h)
   expect desk.screen().contains("Loop: the link is silent")
@@ -225,7 +223,7 @@ test "the whole screen" {
 }
 
 test "a narrow screen keeps the names, and drops the small maps" {
-  append(log_of(["python-3.13.tgz v1 1/2"]))
+  append("log", log_of(["python-3.13.tgz v1 1/2"]))
   var desk = Desk.new((50, 16))
   expect desk.screen().contains("▸ python-3.13.tgz v1 1/2 learning")
 }
@@ -255,7 +253,7 @@ test "a hole that the sender is in the middle of is due now, and takes a lap to 
 }
 
 test "arrows and digits choose a hole, and Escape lets it go" {
-  append(log_of(["a v1 2/10", "a v1 5/10", "a v1 7/10"]))
+  append("log", log_of(["a v1 2/10", "a v1 5/10", "a v1 7/10"]))
   var desk = Desk.new()
   (keys, listed) = each(
     ("{right}", "1, 3-4, 6, 8-10"),
@@ -271,7 +269,7 @@ test "arrows and digits choose a hole, and Escape lets it go" {
 }
 
 test "when the chosen hole is filled, the next one is chosen" {
-  append(log_of(["a v1 2/3"]))
+  append("log", log_of(["a v1 2/3"]))
   var desk = Desk.new()
   _ = desk.press(right)
   desk.receive(["a v1 1/3"])
@@ -285,8 +283,8 @@ type Choices = List<u8> where it.size <= 12
 
 test "any keys work at any size" (columns: Side, rows: Side, choices: Choices) {
   most = Int.max_value()
-  append(log_of(pass_of_a + pass_of_b.filter(piece => piece != "") + pass_of_a, -12))
-  append(log_of(["huge v1 {most - 1}/{most}", "huge v1 1/{most}", "one v1 1/1"], -2))
+  append("log", log_of(pass_of_a + pass_of_b.filter(piece => piece != "") + pass_of_a, -12))
+  append("log", log_of(["huge v1 {most - 1}/{most}", "huge v1 1/{most}", "one v1 1/1"], -2))
   var desk = Desk.new((columns, rows / 3))
   for choice in choices {
     events = desk.session.active_events()
@@ -308,16 +306,16 @@ test "a log that's replaced by a copy of itself adds no progress, and no countdo
 }
 
 test "a half-written line isn't a piece" {
-  append("{start} a v1 1/1")
+  append("log", "{start} a v1 1/1")
   var desk = Desk.new()
   expect desk.screen().contains("0 of 0 complete")
-  append("0\n")
+  append("log", "0\n")
   desk.wait(1s)
   expect desk.screen().contains("0 of 1 complete") and desk.screen().contains("a v1 1/10")
 }
 
 test "a line that a crash cut short, and a later write ended, doesn't complete its file" {
-  append("{start} a v1 1/1")
+  append("log", "{start} a v1 1/1")
   io.append_lines("log", log_of(["a v1 2/12"], 1))
   var desk = Desk.new()
   expect not desk.screen().contains("✓ complete")
@@ -407,7 +405,7 @@ test "on a steady link, each countdown on the screen is the sender's own time" (
   for slot in 0..=last_slot {
     (file, piece) = playlist[slot % playlist.size]
     if piece is 2 | 3 or slot == last_slot or rng.below(4) == 0 {
-      append("{start + 1s * pace * (slot - last_slot)} f{file} v1 {piece}/{totals[file]}\n")
+      append("log", "{start + 1s * pace * (slot - last_slot)} f{file} v1 {piece}/{totals[file]}\n")
       arrived.add((file, piece))
     }
   }
@@ -456,7 +454,7 @@ fn holes_with(waits: Map<Int, Text>) -> Text {
 }
 
 test "no width cuts a count short so that it reads as another" {
-  append(log_of(["a v1 1/10"]))
+  append("log", log_of(["a v1 1/10"]))
   var desk = Desk.new((each(0..=80), 16))
   for word in desk.screen().replace("│", " ").words() {
     expect not word.starts_with("1/") or word == "1/10" or word.ends_with("…")
@@ -494,14 +492,14 @@ fn Desk.request(edit self) -> List<Text> {
 test "older logs are read oldest first, and a skipped line is traced to its log" {
   io.save("log.2", log_of(["a v1 1/3"], -1200))
   io.save("log.1", log_of(["a v2 1/3"], -600) + "junk\n")
-  append(log_of(["a v2 2/3"]))
+  append("log", log_of(["a v2 2/3"]))
   var desk =
     Desk.new(older: if each(true, false) { ["log.1", "log.2"] } else { ["log.2", "log.1"] })
   expect desk.listed_files() == ["a v1 1/3 replaced", "a v2 2/3 learning"]
   expect desk.screen().contains("Skipped 1 line. Line 2 of log.1: expected TIME")
   expect desk.request() == ["a v1 2-3/3", "a v2 3/3"]
 
-  append("junk\n")
+  append("log", "junk\n")
   desk.wait(1s)
   expect desk.screen().contains("Skipped 2 lines. Line 2: expected TIME")
 }
@@ -510,7 +508,7 @@ test "the first sound line dates a log, ties go in the order given, and the live
   io.save("x", "# {start - 1h} x v1 1/1\n{start - 1h} x v1 2/1\n" + log_of(["x v1 1/1"]))
   io.save("y", log_of(["y v1 1/1"]) + log_of(["y v1 1/1"], -60))
   io.save("z", log_of(["z v1 1/1"], -1) + log_of(["z v1 1/1"], 1))
-  append(log_of(["w v1 1/1"], -9))
+  append("log", log_of(["w v1 1/1"], -9))
   (older, order) = each((["x", "y", "z"], "zxyw"), (["y", "z", "x", "y"], "zyxw"))
   var desk = Desk.new(older: older.map(name => "./{name}"))
   expect desk.listed_files().map(row => row[..1]).join("") == order
@@ -518,7 +516,7 @@ test "the first sound line dates a log, ties go in the order given, and the live
 
 test "a log that's named twice, by any name or link, is read once" {
   io.save("log.1", log_of(["a v1 1/3"], -20) + log_of(["a v1 2/3"], -10) + "junk\n")
-  append(log_of(["b v1 1/2"]) + "junk\n")
+  append("log", log_of(["b v1 1/2"]) + "junk\n")
   file_details.make_symlink("log.1", "link.1")
   file_details.make_hard_link("log.1", "hard.1")
   file_details.make_symlink("log", "link")
@@ -532,7 +530,7 @@ test "a log that's named twice, by any name or link, is read once" {
 
 test "an older log's last line needs its newline, and isn't joined to the next log's first" {
   io.save("log.1", log_of(["a v1 1/12"], -2) + "{start - 1s} a v1 2/12")
-  append(log_of(["a v1 3/12"]))
+  append("log", log_of(["a v1 3/12"]))
   var desk = Desk.new(older: ["log.1"])
   expect desk.listed_files() == ["a v1 2/12 learning"] and not desk.screen().contains("Skipped")
   expect desk.request() == ["a v1 2,4-12/12"]
@@ -543,7 +541,7 @@ test "a lap is timed across a rotation" {
     "log.1",
     log_of(["a v1 1/4"], -55) + log_of(["a v1 2/4"], -45) + log_of(["a v1 4/4"], -25),
   )
-  append(log_of(["a v1 1/4"], -15) + log_of(["a v1 2/4"], -5))
+  append("log", log_of(["a v1 1/4"], -15) + log_of(["a v1 2/4"], -5))
   var desk = Desk.new(older: ["log.1"])
   expect desk.screen().contains("Loop of 0:40")
   expect desk.listed_files() == ["a v1 3/4 0:05 0:05"]
@@ -556,7 +554,7 @@ test "older logs are shown while the live one is missing, but nothing is saved" 
   expect desk.screen().contains("Waiting for the log: log: no such file or folder")
   expect desk.press("s").contains("Not saved: the log hasn't been read to its end")
 
-  append(log_of(["a v1 2/3"], 1))
+  append("log", log_of(["a v1 2/3"], 1))
   expect desk.request() == ["a v1 3/3"]
 }
 
@@ -565,22 +563,22 @@ test "a save waits for a long older log, and rotations meanwhile lose nothing" {
     "log.1",
     log_of(["a v1 1/5"]) + "#{"-".repeat(999)}\n".repeat(14_000) + log_of(["a v1 2/5"]),
   )
-  append(log_of(["a v1 3/5"]))
+  append("log", log_of(["a v1 3/5"]))
   var desk = Desk.new(older: ["log.1"])
   io.rename("log.1", "log.3")
   io.rename("log", "log.2")
-  append(log_of(["a v1 4/5"]))
+  append("log", log_of(["a v1 4/5"]))
   expect desk.press("s").contains("Not saved: the log hasn't been read to its end")
 
   io.rename("log", "log.1")
-  append("")
+  append("log", "")
   while desk.screen().contains("Reading the log") { desk.wait(1ms) }
   expect desk.request() == ["a v1 5/5"]
 }
 
 test "a piece that's added to an older log after the start isn't requested" {
   io.save("log.1", log_of(["a v1 1/4"], -9))
-  append(each("", log_of(["a v1 1/4"])))
+  append("log", each("", log_of(["a v1 1/4"])))
   var desk = Desk.new(older: ["log.1"])
   io.append_lines("log.1", log_of(["a v1 2/4"], -8))
   expect desk.request() == ["a v1 3-4/4"]
@@ -601,7 +599,7 @@ test "a copy of a log doesn't complete a cut line, or bring back a replaced edit
   log = log_of(["a v1 1/3", "a v1 2/3", "a v2 1/3", "a v2 2/3", "b v1 1/1", "b v1 2/12"], -8)
   io.save("log.1", log)
   io.save("copy", log)
-  append(log_of(["a v2 1/3"], -2))
+  append("log", log_of(["a v2 1/3"], -2))
   var desk = Desk.new(older: ["log.1", "copy"])
   expect desk.listed_files()
     == ["a v1 2/3 replaced", "a v2 2/3 now now", "b v1 1/1 cut short", "b v1 1/12 learning"]
@@ -643,9 +641,9 @@ test "logs that are rotated and copied anywhere show just what the whole log wou
 
 test "a rotation that copies the log over an older one adds only the lines that weren't read" {
   io.save("log.1", log_of(["b v1 1/2"], -9))
-  append(log_of(["a v1 1/1", "a v1 2/12"], -3))
+  append("log", log_of(["a v1 1/1", "a v1 2/12"], -3))
   var desk = Desk.new(older: ["log.1"])
-  append(log_of(["a v1 3/12"], -1))
+  append("log", log_of(["a v1 3/12"], -1))
   io.open_to_write("log.1").write_at(0, io.read("log"))
   io.open_to_write("log").resize(0)
   expect desk.request() == ["b v1 2/2", "a v1 1,4-12/12"]
@@ -654,7 +652,7 @@ test "a rotation that copies the log over an older one adds only the lines that 
 
 test "a log that begins like another and then goes its own way loses no piece and no repeat" {
   io.save("log.1", log_of(["a v1 1/5", "a v1 2/5", "a v1 3/5"], -10))
-  append(log_of(["a v1 1/5"], -10) + log_of(["a v1 4/5"], -8) + log_of(["a v1 1/5"]))
+  append("log", log_of(["a v1 1/5"], -10) + log_of(["a v1 4/5"], -8) + log_of(["a v1 1/5"]))
   var desk = Desk.new(older: ["log.1"])
   expect desk.request() == ["a v1 5/5"] and desk.screen().contains("Loop of 0:10")
 }
@@ -669,7 +667,7 @@ const three_files = "a v1 3\nb v1 4\nc v1 1\na v1 3\n"
 const first_arrivals: [Str] = ["x v1 1/2", "a v1 1/3", "a v1 2/3", "a v1 3/3", "b v1 2/4"]
 
 test "every listed edition has a row from the start, with one hole" {
-  append("")
+  append("log", "")
   var desk = Desk.new(list: three_files)
   expect desk.listed_files() == ["a v1 0/3 not heard", "b v1 0/4 not heard", "c v1 0/1 not heard"]
   expect desk.listed_holes() == "1-3" and desk.screen().contains("3 missing in 1 hole")
@@ -680,7 +678,7 @@ test "every listed edition has a row from the start, with one hole" {
 test "unfinished editions come first, then complete ones, and then those that aren't listed" {
   rotated = each(0, 3)
   io.save("log.1", log_of(first_arrivals[..rotated], -5))
-  append(log_of(first_arrivals[rotated..], rotated - 5))
+  append("log", log_of(first_arrivals[rotated..], rotated - 5))
   var desk = Desk.new(older: if rotated > 0 { ["log.1"] } else { [] }, list: three_files)
   expect desk.listed_files()
     == ["b v1 1/4 learning", "c v1 0/1 not heard", "a v1 3/3 ✓ complete", "x v1 1/2 not listed"]
@@ -690,23 +688,19 @@ test "unfinished editions come first, then complete ones, and then those that ar
 }
 
 // The loop takes 80 s. The piece that a lacks is due in 5 s, and b's in 35 s.
-fn log_slow_loop() {
-  for (piece, age) in [
-    ("a v1 1", 95),
-    ("a v1 2", 85),
-    ("a v1 4", 65),
-    ("b v1 1", 55),
-    ("b v1 3", 35),
-    ("b v1 4", 25),
-    ("a v1 1", 15),
-    ("a v1 2", 5),
-  ] {
-    append(log_of(["{piece}/4"], -age))
-  }
-}
+const slow_loop: [(Str, Int)] = [
+  ("a v1 1", 95),
+  ("a v1 2", 85),
+  ("a v1 4", 65),
+  ("b v1 1", 55),
+  ("b v1 3", 35),
+  ("b v1 4", 25),
+  ("a v1 1", 15),
+  ("a v1 2", 5),
+]
 
 test "an edition that isn't listed teaches the loop and keeps its map, but has no countdown" {
-  log_slow_loop()
+  append("log", aged_log(slow_loop))
   var desk = Desk.new(list: "b v1 4")
   expect desk.listed_files() == ["b v1 3/4 0:35 0:35", "a v1 3/4 not listed"]
   expect desk.screen().contains("Loop of 1:20: a on air → b 0:25\n")
@@ -717,14 +711,14 @@ test "an edition that isn't listed teaches the loop and keeps its map, but has n
 }
 
 test "a whole edition that isn't listed doesn't stand in for the one that it replaced" {
-  append(log_of(["d v1 1/2", "d v2 2/2", "d v3 1/2", "d v3 2/2"], -4))
+  append("log", log_of(["d v1 1/2", "d v2 2/2", "d v3 1/2", "d v3 2/2"], -4))
   var desk = Desk.new(list: "d v2 2")
   expect desk.listed_files() == ["d v2 1/2 replaced", "d v1 1/2 not listed", "d v3 2/2 not listed"]
   expect desk.delivery() == "0 of 1 complete, Delivery: no estimate for 1 file"
 }
 
 test "a listed edition reads check total while it has only been heard with another" {
-  append(log_of(["a v1 1/1"]))
+  append("log", log_of(["a v1 1/1"]))
   var desk = Desk.new(list: "a v1 12")
   expect desk.listed_files() == ["a v1 0/12 check total", "a v1 1/1 not listed"]
 
@@ -734,7 +728,7 @@ test "a listed edition reads check total while it has only been heard with anoth
 }
 
 test "a listed edition that's cut short is unfinished, and the screen says that it's requested" {
-  append(log_of(["a v1 1/1", "a v1 2/12"], -2))
+  append("log", log_of(["a v1 1/1", "a v1 2/12"], -2))
   var desk = Desk.new(list: "a v1 1")
   expect desk.listed_files() == ["a v1 1/1 cut short", "a v1 1/12 not listed"]
   expect desk.delivery() == "0 of 1 complete, Delivery: no estimate for 1 file"
@@ -759,7 +753,7 @@ const up = "\x1b[A"
 const home = "\x1b[H"
 
 test "the top row is chosen until the operator chooses" {
-  append(log_of(first_arrivals, -5))
+  append("log", log_of(first_arrivals, -5))
   var desk = Desk.new(list: three_files)
   _ = desk.press(each("", "s", "\x1b"))
   desk.receive(rest_of_b)
@@ -767,7 +761,7 @@ test "the top row is chosen until the operator chooses" {
 }
 
 test "a choice of a file or a hole stays with its edition as the rows move" {
-  append(log_of(first_arrivals, -5))
+  append("log", log_of(first_arrivals, -5))
   var desk = Desk.new(list: three_files)
   _ = desk.press(each(right, left, "5", "{right}\x1b", "{down}{up}", up, home, desk.click_on("b")))
   desk.receive(rest_of_b)
@@ -783,7 +777,7 @@ test "a choice of a file or a hole stays with its edition as the rows move" {
 }
 
 test "a hole can be chosen before its edition is heard" {
-  append("")
+  append("log", "")
   var desk = Desk.new(list: three_files)
   expect desk.press("{down}5").contains("××× ××× ××× ×××")
   desk.receive(first_arrivals)
@@ -791,7 +785,7 @@ test "a hole can be chosen before its edition is heard" {
 }
 
 test "the chosen row stays in view when it moves to the end of a long list" {
-  append("")
+  append("log", "")
   var desk = Desk.new(list: List.filled_by(300, i => "f{i} v1 1\n").join(""))
   _ = desk.press(down)
   desk.receive(["f1 v1 1/1"])
@@ -799,7 +793,7 @@ test "the chosen row stays in view when it moves to the end of a long list" {
 }
 
 test "the delivery's countdown is the longest of its editions', if they all have one" {
-  log_slow_loop()
+  append("log", aged_log(slow_loop))
   (a, b) = ("a v1 3/4 0:05 0:05", "b v1 3/4 0:35 0:35")
   (list, rows, delivery) = each(
     ("a v1 4\nb v1 4", "{a}, {b}", "0 of 2 complete, Delivery in 0:35"),
@@ -817,7 +811,7 @@ test "the delivery's countdown is the longest of its editions', if they all have
 }
 
 test "a delivery is due now for a second, then starts over, and has no estimate once it's off air" {
-  log_slow_loop()
+  append("log", aged_log(slow_loop))
   var desk = Desk.new(list: "a v1 4")
   desk.wait(5s)
   expect desk.delivery() == "0 of 1 complete, Delivery due now"
@@ -920,7 +914,7 @@ test "with any list, the screen and the request agree with a plain ledger" (
   rng.shuffle(edit wanted)
   var ledger = Ledger { listed: Map.of_pairs(wanted).into_list() }
 
-  append("")
+  append("log", "")
   list = ledger.listed.map(((name, total)) => "{name} {total}\n").join("")
   var desk = Desk.new(list: list, lap: each(none, Lap.of(1s * lap)))
   for slot in 0..slots {
@@ -937,7 +931,7 @@ test "with any list, the screen and the request agree with a plain ledger" (
 }
 
 test "the top of the screen, with a list" {
-  log_slow_loop()
+  append("log", aged_log(slow_loop))
   var desk = Desk.new((72, 24), list: "b v1 4\nc v1 1")
   expect desk.frame().text().lines()[..9].join("\n") == """
     One Way Transfer Watch             last piece 0:05 ago   0 of 2 complete
@@ -952,11 +946,6 @@ test "the top of the screen, with a list" {
     """
 }
 
-// Each line is a piece of an edition of four, and how many seconds ago it came.
-fn aged_log(lines: [(Str, Int)]) -> Text {
-  lines.map(((piece, age)) => log_of(["{piece}/4"], -age)).join("")
-}
-
 // The loop takes 80 s, but an outage has hidden one lap.
 const hidden_lap: [(Str, Int)] = [
   ("a v1 2", 165),
@@ -969,7 +958,7 @@ const hidden_lap: [(Str, Int)] = [
 ]
 
 test "a given lap takes the place of one that an outage has doubled" {
-  append(aged_log(hidden_lap))
+  append("log", aged_log(hidden_lap))
   var given = Desk.new(lap: 80s), learned = Desk.new()
   expect given.screen().contains("Loop of 1:20 (given): a on air → b 0:25\n")
   expect given.listed_files() == ["a v1 3/4 1:05 1:05", "b v1 3/4 0:35 0:35"]
@@ -982,7 +971,7 @@ test "a given lap takes the place of one that an outage has doubled" {
 test "a given lap times the delivery and leaves its request alone, with an older log or without" {
   rotated = each(0, 6)
   io.save("log.1", aged_log(hidden_lap[..rotated]))
-  append(aged_log(hidden_lap[rotated..]))
+  append("log", aged_log(hidden_lap[rotated..]))
   older: List<Path> = if rotated > 0 { ["log.1"] } else { [] }
   list = "a v1 4\nb v1 4"
   var given = Desk.new(older: older, list: list, lap: 80s)
@@ -994,9 +983,9 @@ test "a given lap times the delivery and leaves its request alone, with an older
 }
 
 test "a given lap takes the place of one that a restart has shortened" {
-  append(aged_log([("a v1 2", 145), ("a v1 3", 135), ("a v1 4", 125)]))
-  append(aged_log([("b v1 1", 115), ("b v1 2", 105), ("b v1 3", 95), ("b v1 4", 85)]))
-  append(aged_log([("a v1 2", 65), ("a v1 3", 55), ("a v1 4", 45), ("a v1 2", 5)]))
+  append("log", aged_log([("a v1 2", 145), ("a v1 3", 135), ("a v1 4", 125)]))
+  append("log", aged_log([("b v1 1", 115), ("b v1 2", 105), ("b v1 3", 95), ("b v1 4", 85)]))
+  append("log", aged_log([("a v1 2", 65), ("a v1 3", 55), ("a v1 4", 45), ("a v1 2", 5)]))
   var given = Desk.new(lap: 80s), learned = Desk.new()
   expect given.screen().contains("Loop of 1:20 (given): ")
   expect given.listed_files() == ["a v1 3/4 1:05 1:05", "b v1 4/4 ✓ complete"]
@@ -1005,23 +994,24 @@ test "a given lap takes the place of one that a restart has shortened" {
 }
 
 test "the link is silent after three given laps" {
-  append(aged_log(hidden_lap.map(((piece, age)) => (piece, age + 300))))
+  append("log", aged_log(hidden_lap.map(((piece, age)) => (piece, age + 300))))
   var given = Desk.new(lap: 80s), learned = Desk.new()
   expect given.listed_files() == ["a v1 3/4 off air", "b v1 3/4 off air"]
   expect given.screen().contains("Loop: the link is silent")
   expect learned.listed_files() == ["a v1 3/4 0:05 0:05", "b v1 3/4 0:55 0:55"]
 }
 
-test "an edition that doesn't fit in the given lap reads learning" {
-  append(aged_log(hidden_lap))
+test "an edition that doesn't fit in the given lap reads learning, and its caption says why" {
+  append("log", aged_log(hidden_lap))
   seconds = each(30, 10, 2)
   var desk = Desk.new(lap: 1s * seconds)
   expect desk.listed_files() == ["a v1 3/4 learning", "b v1 3/4 off air"]
-  expect desk.screen().contains("Loop of {clock_of(seconds)} (given)\n")
+  expect desk.screen().contains("No countdown: it takes too long to fit in the loop.")
+  expect desk.screen().contains("\nLoop of {clock_of(seconds)} (given)\n")
 }
 
 test "a given lap is believed even if it's far longer than the log's" {
-  append(aged_log(hidden_lap))
+  append("log", aged_log(hidden_lap))
   var desk = Desk.new(lap: 1h)
   expect desk.screen().contains("Loop of 1:00:00 (given): ")
   expect desk.listed_files() == ["a v1 3/4 59:45 59:45", "b v1 3/4 57:55 57:55"]
@@ -1029,7 +1019,7 @@ test "a given lap is believed even if it's far longer than the log's" {
 
 test "a given lap starts no countdown from one pass, an echo, a copy or a file of one piece" {
   extra: List<Str> = each([], ["b v1 4/4"], ["b v1 3/4"], ["c v1 1/1", "d v1 1/1", "c v1 1/1"])
-  append(aged_log(hidden_lap[..6]) + log_of(extra, -104))
+  append("log", aged_log(hidden_lap[..6]) + log_of(extra, -104))
   io.save("copy", io.read("log"))
   var desk = Desk.new(older: ["copy"], list: "a v1 4\nb v1 4", lap: 80s)
   expect desk.screen().contains("Loop: waiting for it to repeat")
@@ -1037,18 +1027,18 @@ test "a given lap starts no countdown from one pass, an echo, a copy or a file o
   expect desk.delivery() == "0 of 2 complete, Delivery: no estimate for 2 files"
   expect desk.listed_holes() == "1"
 
-  append(aged_log(hidden_lap[6..]))
+  append("log", aged_log(hidden_lap[6..]))
   desk.wait(1s)
   expect desk.delivery() == "0 of 2 complete, Delivery in 1:04"
 }
 
 test "a piece that's added to a log that was moved aside counts, until a new one has a sound line" {
-  append(log_of(["a v1 1/2"]))
+  append("log", log_of(["a v1 1/2"]))
   var desk = Desk.new()
   io.rename("log", "log.1")
   opening = each("", "# rotated\n", "\n", "logfile turned over\n")
   is_damaged = opening.starts_with("logfile")
-  append(opening)
+  append("log", opening)
   desk.wait(1s)
   expect desk.screen().contains("Skipped 1 line.") == is_damaged
 
@@ -1063,12 +1053,12 @@ test "a piece that's added to a log that was moved aside counts, until a new one
 }
 
 test "a log that was moved aside is followed through a second rotation" {
-  append(log_of(["a v1 1/3"]))
+  append("log", log_of(["a v1 1/3"]))
   var desk = Desk.new()
   for _ in 0..2 {
     if io.exists("log.1") { io.rename("log.1", "log.2") }
     io.rename("log", "log.1")
-    append("# rotated\n")
+    append("log", "# rotated\n")
     desk.wait(1s)
     _ = desk.screen()
   }
@@ -1080,10 +1070,10 @@ test "a log that was moved aside is followed through a second rotation" {
 
 test "a new log's first line doesn't make a copy of the old one look like repeats" {
   io.save("copy", "")
-  append(log_of(["a v1 1/3"]))
+  append("log", log_of(["a v1 1/3"]))
   var desk = Desk.new(older: ["copy"])
   io.rename("log", "log.1")
-  append("# rotated\n")
+  append("log", "# rotated\n")
   desk.receive([""])
   io.append_lines("log.1", log_of(["a v1 2/3"], 1))
   desk.receive([""])
@@ -1092,7 +1082,7 @@ test "a new log's first line doesn't make a copy of the old one look like repeat
 }
 
 test "while nothing is at the log's name, the screen says so, and a save still works" {
-  append(log_of(["a v1 1/3"]))
+  append("log", log_of(["a v1 1/3"]))
   var desk = Desk.new()
   if each(true, false) { io.remove("log") } else { io.rename("log", "log.1") }
   desk.wait(1s)
@@ -1110,11 +1100,11 @@ fn log_late_lines(now: Int, overtaker: Int, is_copy: Bool = false) {
   for second in 0..=now {
     piece = second % 100 + 1
     if piece != 5 and (piece != 30 or is_copy) {
-      append(log_of(["a v1 {piece}/100"], second - now))
+      append("log", log_of(["a v1 {piece}/100"], second - now))
     }
 
     if piece == overtaker {
-      append(log_of(["a v1 30/100"], second - now - (overtaker - 30)))
+      append("log", log_of(["a v1 30/100"], second - now - (overtaker - 30)))
     }
   }
 }
@@ -1136,28 +1126,20 @@ test "a late copy of a line starts no countdown" {
 }
 
 test "a late line doesn't change which edition was replaced, or when the last piece came" {
-  append(log_of(["a v1 1/3"], -10) + log_of(["a v2 1/3"], -1) + log_of(["b v2 1/3"]))
-  append(log_of(["a v1 2/3"], -9) + log_of(["b v1 1/3"], -8))
+  append("log", log_of(["a v1 1/3"], -10) + log_of(["a v2 1/3"], -1) + log_of(["b v2 1/3"]))
+  append("log", log_of(["a v1 2/3"], -9) + log_of(["b v1 1/3"], -8))
   var desk = Desk.new()
   expect desk.listed_files()
     == ["a v1 2/3 replaced", "a v2 1/3 learning", "b v2 1/3 learning", "b v1 1/3 replaced"]
   expect not desk.screen().contains("last piece")
 }
 
-test "an edition that's too long for the given lap isn't told to wait for a repeat" {
-  append(aged_log(hidden_lap))
-  var desk = Desk.new(lap: 30s)
-  expect desk.listed_files() == ["a v1 3/4 learning", "b v1 3/4 off air"]
-  expect desk.screen().contains("No countdown: it takes too long to fit in the loop.")
-  expect desk.screen().contains("\nLoop of 0:30 (given)\n")
-}
-
 test "an edition with no pace to go by isn't told to wait for a repeat" {
   for age in [400, 320] {
-    append(log_of(["a v1 1/2"], -age) + log_of(["a v1 2/2"], 10 - age))
+    append("log", log_of(["a v1 1/2"], -age) + log_of(["a v1 2/2"], 10 - age))
   }
 
-  append(log_of(["b v1 1/4"], -5))
+  append("log", log_of(["b v1 1/4"], -5))
   var desk = Desk.new(lap: 80s)
   expect desk.listed_files()[1] == "b v1 1/4 learning"
   expect desk.press(down).contains("No countdown until more of it has been heard.")
@@ -1196,7 +1178,7 @@ test "a row that reads learning is told to wait for a repeat just when the loop'
 }
 
 test "a log that's dated an hour ahead reads check clock, and has no last piece" {
-  append(log_of(["a v1 1/2"], 3600))
+  append("log", log_of(["a v1 1/2"], 3600))
   var desk = Desk.new()
   expect desk.listed_files() == ["a v1 1/2 check clock"]
   expect desk.screen().contains("No countdown: the log is dated in the future.")
@@ -1206,10 +1188,10 @@ test "a log that's dated an hour ahead reads check clock, and has no last piece"
 
 test "a lap that was learned before the log's clock was put right is kept" {
   for (piece, age) in [(1, 95), (2, 85), (4, 65), (1, 55), (2, 45), (4, 25)] {
-    append(log_of(["a v1 {piece}/4"], 3600 - age))
+    append("log", log_of(["a v1 {piece}/4"], 3600 - age))
   }
 
-  append(aged_log([("a v1 1", 15), ("a v1 2", 5)]))
+  append("log", aged_log([("a v1 1", 15), ("a v1 2", 5)]))
   var desk = Desk.new()
   expect desk.screen().contains("Loop of 0:40: a on air\n")
   expect desk.screen().contains("last piece 0:05 ago")
@@ -1217,7 +1199,7 @@ test "a lap that was learned before the log's clock was put right is kept" {
 }
 
 test "without a list, an edition that's cut short has no tally, and isn't requested" {
-  append(log_of(["a v1 1/1", "a v1 2/12"], -1))
+  append("log", log_of(["a v1 1/1", "a v1 2/12"], -1))
   var desk = Desk.new()
   screen = desk.screen()
   expect screen.contains("0 of 2 complete") and desk.listed_files()[0] == "a v1 1/1 cut short"
@@ -1227,7 +1209,7 @@ test "without a list, an edition that's cut short has no tally, and isn't reques
 }
 
 test "the caption says why a listed edition has no countdown" {
-  append(log_of(["a v1 1/3", "d v1 1/2", "d v2 1/2"], -2))
+  append("log", log_of(["a v1 1/3", "d v1 1/2", "d v2 1/2"], -2))
   var desk = Desk.new(list: "a v1 12\nc v1 1\nd v1 2\n")
   expect desk.listed_files()[..3]
     == ["a v1 0/12 check total", "c v1 0/1 not heard", "d v1 1/2 replaced"]
@@ -1238,7 +1220,7 @@ test "the caption says why a listed edition has no countdown" {
 }
 
 test "a copy's damaged lines are counted again, but its pieces aren't" {
-  append("")
+  append("log", "")
   io.save("log.1", log_of(["a v1 1/3"]) + "junk\n")
   io.save("copy", io.read("log.1"))
   var desk = Desk.new(older: ["log.1", "copy"])
@@ -1248,7 +1230,7 @@ test "a copy's damaged lines are counted again, but its pieces aren't" {
 }
 
 test "while a folder has the log's name, the old log is followed, but nothing is saved" {
-  append(log_of(["a v1 1/3"]))
+  append("log", log_of(["a v1 1/3"]))
   var desk = Desk.new()
   io.rename("log", "log.1")
   io.make_folders("log")
@@ -1261,7 +1243,7 @@ test "while a folder has the log's name, the old log is followed, but nothing is
   expect desk.press("s").contains("Not saved: the log hasn't been read to its end")
 
   io.remove("log")
-  append("")
+  append("log", "")
   desk.wait(1s)
   expect not desk.screen().contains("Waiting for the log")
   expect desk.request() == ["a v1 3/3"]
@@ -1272,7 +1254,7 @@ const page_up = "\x1b[5~"
 const page_down = "\x1b[6~"
 
 test "End, Page Up and Page Down choose a file" {
-  append(log_of(["f1 v1 1/2", "f2 v1 1/2", "f3 v1 1/2"], -2))
+  append("log", log_of(["f1 v1 1/2", "f2 v1 1/2", "f3 v1 1/2"], -2))
   var desk = Desk.new((80, 24))
   for (key, order) in [(end_key, "f1 f2 ▸f3"), (page_up, "▸f1 f2 f3"), (page_down, "f1 f2 ▸f3")] {
     _ = desk.press(key)
@@ -1281,7 +1263,7 @@ test "End, Page Up and Page Down choose a file" {
 }
 
 test "the map needs 72 columns, and the next hole needs 60" {
-  append(log_of(["a v1 1/2"]))
+  append("log", log_of(["a v1 1/2"]))
   (width, titles) = each(
     (72, "Map Next hole Complete in"),
     (71, "Next hole Complete in"),
