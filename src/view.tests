@@ -1,51 +1,16 @@
-// A Session runs the view with no terminal.
+// The screen and its keys.
 import file_details
 import io
 import random
 import system { FakeDisk }
 import ./logs { aged_log, append, log_of, pieces_asked, start }
 import ./rhythm { Lap }
+import ./screen/desk {
+  Desk, Length, clock_of, desk_after_repeat, down, editions, end_key, has_countdown, home, left,
+  page_down, page_up, pass_of_a, pass_of_b, right, slow_loop, up,
+}
 
 with Fs, Disk, FileInfo, FileControl = FakeDisk.new()
-
-// The program as the operator meets it.
-type Desk { state: App, cursor: Cursor = Cursor {}, session: ui.Session, now: Moment = start }
-
-fn Desk.new(
-  size: (Int, Int) = (80, 24),
-  older: [Path] = [],
-  list: Str? = none,
-  lap: Lap? = none,
-) -> Desk {
-  if list is some(text) { io.save("list", text) }
-  list_file: Path? = if list is none { none } else { "list" }
-  state = App.new("log", "request", older, list_file, lap)
-  var desk = Desk { state, session: ui.Session.new(size, theme) }
-  desk.state.poll()
-  _ = desk.screen()
-  desk
-}
-
-fn Desk.frame(edit self) -> tui.Frame {
-  @session.render((edit provider) => with ui.View = edit provider {
-    show(edit @state, edit @cursor, @now)
-  })
-}
-
-// Returns the screen's text, with each run of spaces shortened to one.
-fn Desk.screen(edit self) -> Text {
-  @frame().text().lines().map(line => line.words().list().join(" ")).join("\n")
-}
-
-fn Desk.wait(edit self, time: Duration) {
-  @session.advance(time)
-  @now += time
-}
-
-fn Desk.press(edit self, keys: Str) -> Text {
-  @session.send_keys(keys)
-  @screen()
-}
 
 test "the list shows each edition's progress, and follows the log" {
   append("log", log_of(["a.tar v1 1/2", "a.tar v2 2/2", "a.tar v1 1/2"]))
@@ -134,27 +99,6 @@ test "no request is saved from the first part of a long log" {
   expect desk.press("s").contains("Saved a request for 1 piece of 1 file")
 }
 
-// Logs a piece each second, as the clock goes on. An empty one is lost.
-fn Desk.receive(edit self, pieces: [Str]) {
-  for piece in pieces {
-    @wait(1s)
-    if not piece.is_empty() { append("log", "{@now} {piece}\n") }
-    _ = @screen()
-  }
-}
-
-const pass_of_a: [Str] = ["a v1 1/3", "a v1 2/3", "a v1 3/3"]
-const pass_of_b: [Str] = ["b v1 1/7", "", "", "b v1 4/7", "b v1 5/7", "", "b v1 7/7"]
-
-fn has_countdown(screen: Str) -> Bool { screen.contains("0:") or screen.contains("now") }
-
-// The loop takes 10 s, and its first repeat has just arrived.
-fn desk_after_repeat() -> Desk {
-  var desk = Desk.new()
-  desk.receive(pass_of_a + pass_of_b + pass_of_a[..1])
-  desk
-}
-
 test "no countdown appears before a repeat" {
   var desk = Desk.new()
   for piece in pass_of_a + pass_of_b {
@@ -195,10 +139,6 @@ test "a silent link is shown even if the loop was once much longer" {
   expect desk.screen().contains("Loop: the link is silent")
 }
 
-const down = "\x1b[B"
-const right = "\x1b[C"
-const left = "\x1b[D"
-
 test "the whole screen" {
   var desk = desk_after_repeat()
   desk.session.resize((72, 15))
@@ -226,12 +166,6 @@ test "a narrow screen keeps the names, and drops the small maps" {
   append("log", log_of(["python-3.13.tgz v1 1/2"]))
   var desk = Desk.new((50, 16))
   expect desk.screen().contains("▸ python-3.13.tgz v1 1/2 learning")
-}
-
-// Returns the list of holes, from the top.
-fn Desk.listed_holes(edit self) -> Text {
-  rows = @screen().lines().filter_map(line => line.cut_text("││").1)
-  rows.map(row => row.trim_suffix("│").trim()).filter(row => not row.is_empty()).join(", ")
 }
 
 test "the holes are listed in the order that they'll come, without times until a repeat" {
@@ -322,22 +256,6 @@ test "a line that a crash cut short, and a later write ended, doesn't complete i
   expect not desk.screen().contains("Every piece is here")
 }
 
-// Returns the list's rows without their maps, as in "b v1 4/7 0:04 0:08".
-fn Desk.listed_files(edit self) -> List<Text> {
-  lines = @screen().lines()
-  top = lines.find_where(line => line.starts_with("╭")) else panic("the list has no border")
-  end = lines.find_where(line => line.starts_with("╰")) else panic("the list has no border")
-  lines[top + 2..end].map(line => {
-    words = line.replace("│", " ").replace("▸", " ")
-    words.words().filter(word => not ["▇", "▄", "·"].any(mark => word.starts_with(mark))).join(" ")
-  })
-}
-
-// Three of these differ in just one way from the first.
-const editions = [("a v1", 3), ("a v2", 3), ("b v1", 3), ("a v1", 2), ("c v1", 1), ("d v1", 12)]
-
-type Length = Int where 1 <= it <= 30
-
 test "after each line of any log, the screen agrees with a plain set of pieces" (
   length: Length,
   seed: u32,
@@ -386,8 +304,6 @@ fn expect_progress(edit desk: Desk, arrived: Map<(Text, Int), Set<Int>>) {
 type Total = Int where 4 <= it <= 12
 type Totals = List<Total> where 1 <= it.size <= 4
 type Seconds = Int where 1 <= it <= 20
-
-fn clock_of(seconds: Int) -> Text { "{seconds / 60}:{(seconds % 60).zero_pad(2)}" }
 
 test "on a steady link, each countdown on the screen is the sender's own time" (
   totals: Totals,
@@ -481,12 +397,6 @@ test "a line that's cut anywhere and then ended does no more harm than if it wer
   expect complete == true_complete
   expect asked == true_asked
   expect rows.filter(row => not row.ends_with(" cut short")) == true_rows
-}
-
-// Presses s, and returns the request without its comments.
-fn Desk.request(edit self) -> List<Text> {
-  expect @press("s").contains("Saved a request")
-  io.read_text("request").lines().filter(line => not line.starts_with("#")).map(line => copy line)
 }
 
 test "older logs are read oldest first, and a skipped line is traced to its log" {
@@ -657,12 +567,6 @@ test "a log that begins like another and then goes its own way loses no piece an
   expect desk.request() == ["a v1 5/5"] and desk.screen().contains("Loop of 0:10")
 }
 
-// Returns the header's count and the delivery's line, as in "3 of 3 complete, Delivery complete".
-fn Desk.delivery(edit self) -> Text {
-  lines = @screen().lines()
-  "{lines[0].words().list().last_items(4).join(" ")}, {lines[2]}"
-}
-
 const three_files = "a v1 3\nb v1 4\nc v1 1\na v1 3\n"
 const first_arrivals: [Str] = ["x v1 1/2", "a v1 1/3", "a v1 2/3", "a v1 3/3", "b v1 2/4"]
 
@@ -686,18 +590,6 @@ test "unfinished editions come first, then complete ones, and then those that ar
   expect desk.delivery() == "1 of 3 complete, Delivery: no estimate for 2 files"
   expect desk.request() == ["b v1 1,3-4/4", "c v1 1/1"]
 }
-
-// The loop takes 80 s. The piece that a lacks is due in 5 s, and b's in 35 s.
-const slow_loop: [(Str, Int)] = [
-  ("a v1 1", 95),
-  ("a v1 2", 85),
-  ("a v1 4", 65),
-  ("b v1 1", 55),
-  ("b v1 3", 35),
-  ("b v1 4", 25),
-  ("a v1 1", 15),
-  ("a v1 2", 5),
-]
 
 test "an edition that isn't listed teaches the loop and keeps its map, but has no countdown" {
   append("log", aged_log(slow_loop))
@@ -735,22 +627,7 @@ test "a listed edition that's cut short is unfinished, and the screen says that 
   expect desk.screen().contains("Requested whole: its only line seems to be cut short.")
 }
 
-// Returns each row's file, with a pointer at the chosen one, as in "c a ▸b x".
-fn Desk.row_order(edit self) -> Text {
-  screen = @screen()
-  files = @listed_files().map(row => copy row.cut(' ').0)
-  files.map(file => "{if screen.contains("│▸ {file} ") { "▸" } else { "" }}{file}").join(" ")
-}
-
-// Returns what a terminal sends for a click on this file's row.
-fn Desk.click_on(edit self, file: Str) -> Text {
-  line = @screen().lines().find_where(text => text.contains(" {file} v1 ")) else panic("no row")
-  "\x1b[<0;20;{line + 1}M"
-}
-
 const rest_of_b: [Str] = ["b v1 1/4", "b v1 3/4", "b v1 4/4"]
-const up = "\x1b[A"
-const home = "\x1b[H"
 
 test "the top row is chosen until the operator chooses" {
   append("log", log_of(first_arrivals, -5))
@@ -1248,10 +1125,6 @@ test "while a folder has the log's name, the old log is followed, but nothing is
   expect not desk.screen().contains("Waiting for the log")
   expect desk.request() == ["a v1 3/3"]
 }
-
-const end_key = "\x1b[F"
-const page_up = "\x1b[5~"
-const page_down = "\x1b[6~"
 
 test "End, Page Up and Page Down choose a file" {
   append("log", log_of(["f1 v1 1/2", "f2 v1 1/2", "f3 v1 1/2"], -2))
