@@ -226,7 +226,7 @@ fn Receiver.next_line(edit self) -> List<u8> {
   @sound[copy line.bytes] = piece
   match @rng.below(16) {
     0 => concat(["# {line}\n"])
-    // A newline straight after a torn line makes it whole, and no reader could know (NOTES.md).
+    // A newline straight after a torn line makes it whole, and no reader could know (README.md).
     1 if not @is_torn => concat(["\n"])
     2 => concat(["{@time} {edition} {total + 1}/{total}\n"])
     3 => concat(["{@time} {edition} 0/{total}\n"])
