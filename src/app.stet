@@ -116,6 +116,10 @@ fn record_line(
     if arrival.spells(line, heard) and not may_be_copy { watch.has_line(heard) }
   }
 
+  claim every heard: Arrival {
+    if watch.has_line(heard) { (old watch).has_line(heard) or arrival.spells(line, heard) }
+  }
+
   claim result or identical(watch, old watch)
 
   if line_number == 1 and edit copies is some(known) { known.restart(log) }
