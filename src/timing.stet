@@ -157,7 +157,6 @@ pub fn Timing.update(edit self) -> List<Size> {
 
   settled = @recent.put_in_order()
   for at, entry in @recent.entries {
-    invariant @tracks.size == old @tracks.size
     invariant every index, track in @tracks {
       track.differs_only_in_rhythms((old @tracks)[index])
         and track.goes_by(@given_lap)

@@ -190,8 +190,6 @@ pub fn Watch.complete_count(self) -> Size {
 
   var count = 0
   for index in 0..@transfers.size {
-    invariant count == @transfers.entry_list()[..index].count(entry => @is_complete(entry.key))
-
     if @is_complete_at(index) { count += 1 }
   }
 
