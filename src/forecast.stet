@@ -301,6 +301,13 @@ pub fn Forecast.order(self) -> List<Turn> {
       }
     }
 
+    // This keeps the proof of each turn's wait short.
+    invariant every turn in turns {
+      turn.index < index
+        and @outlook(turn.index) is :expected(timetable)
+        and turn.wait == if timetable.is_on_air() { none } else { some(timetable.wait_for(1)) }
+    }
+
     if @outlook(index) is :expected(timetable) {
       turns.push(Turn {
         index,
